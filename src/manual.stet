@@ -1,0 +1,21 @@
+// The manual as the writers wrote it, for all models at once.
+
+pub data Manual {
+  title: Text,
+  edition: Text,
+  models: Map<Text, Text>,  // Each model's id, and the name that people know it by.
+  topics: Map<Text, Topic>,
+}
+
+pub data Topic { place: Place, title: Text, is_procedure: Bool, blocks: List<Block> = [] }
+
+pub data Block { kind: BlockKind, text: Text }
+pub type BlockKind = paragraph | step | item
+
+// A line of the manual's source.
+pub data Place { file: Text, line: Int }
+
+// Something that the writers have to mend.
+pub data Mistake { place: Place, message: Text }
+
+pub fn Mistake.describe(self) -> Text { "{@place.file}:{@place.line}: {@message}" }

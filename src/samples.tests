@@ -1,0 +1,11 @@
+// Helpers for tests that start from a manual's source.
+import ./manual { Manual }
+import ./parser { Source }
+
+// This goes in a file of its own, so that line numbers count from the top of a test's topics.
+pub const header =
+  "@manual Coffee\n@edition 1\n@model solo: Solo\n@model duo: Duo\n@model pro: Pro\n"
+
+pub fn manual_of(topics: Str) -> Manual {
+  parser.parse([Source { name: "header", text: header }, Source { name: "m", text: topics }])
+}

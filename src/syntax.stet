@@ -1,0 +1,55 @@
+// The small pieces of the manual's notation: lines, ids and headings.
+
+// Why a piece of source can't be read. The parser adds where it was.
+pub data Invalid { message: Text }
+
+pub type Line = blank | comment | text(Text) | directive(name: Text, argument: Text)
+
+// Says what kind of line this is. Indentation and runs of spaces or tabs mean nothing.
+pub fn read_line(source: Str) -> Line {
+  if source.chars.any(c => is_control(c) and c != '\t') {
+    fail Invalid { message: "the line has a control character" }
+  }
+
+  line = source.words().list().join(" ")
+  if line.is_empty() { return :blank }
+  if line.starts_with("//") { return :comment }
+  directive = line.strip_prefix("@") else return :text(line)
+  (name, argument) = directive.cut(' ')
+  :directive(name, argument else "")
+}
+
+fn is_control(c: Char) -> Bool { Int(c) is 0..=0x1f | 0x7f..=0x9f }
+
+// A model's id names its file, so ids have nothing that a file system would treat specially.
+pub fn read_id(word: Str) -> Text {
+  if word.is_empty() { fail Invalid { message: "expected an id" } }
+  if word.starts_with("-") or not word.bytes.all(b => b is 'a'..='z' | '0'..='9' | '-') {
+    fail Invalid {
+      message: "'{word}' isn't an id: use a-z, 0-9 and hyphens, and don't begin with a hyphen",
+    }
+  }
+
+  word
+}
+
+pub data Heading { id: Text, title: Text }
+
+// Reads "descale: Descaling the boiler".
+pub fn read_heading(argument: Str) -> Heading {
+  (id, rest) = argument.cut(':')
+  title = (rest else "").trim()
+  if title.is_empty() {
+    fail Invalid { message: "expected an id, a colon and a title" }
+  }
+
+  Heading { id: read_id(id.trim()), title }
+}
+
+pub fn read_words(argument: Str) -> Text {
+  if argument.is_empty() {
+    fail Invalid { message: "expected some text after the directive" }
+  }
+
+  argument
+}

@@ -1,0 +1,21 @@
+test "a line is blank, a comment, text or a directive, however it's indented" {
+  expect read_line(" \t") == :blank
+  expect read_line("  // to do") == :comment
+  expect read_line("  Write\tto  a@b.example ") == :text("Write to a@b.example")
+  expect read_line("\t@step  Open it.") == :directive("step", "Open it.")
+  expect read_line("@end") == :directive("end", "")
+}
+
+test "a control character is refused" {
+  expect read_line(each("a\u{1b}[2J", "a\rb", "\u{9b}")) fails Invalid { .. }
+}
+
+test "an id is safe to use as a file's name" {
+  expect read_id("750-x") == "750-x"
+  expect read_id(each("", "-x", "Duo", "a/b", "..", "a b", "é")) fails Invalid { .. }
+}
+
+test "a heading has an id and a title, which may have colons of its own" {
+  expect read_heading("e4 : Error 4: no water") == Heading { id: "e4", title: "Error 4: no water" }
+  expect read_heading(each("e4", "e4:", ": Title")) fails Invalid { .. }
+}
