@@ -7,7 +7,20 @@ pub data Manual {
   topics: Map<Text, Topic>,
 }
 
-pub data Topic { place: Place, title: Text, is_procedure: Bool, blocks: List<Block> = [] }
+// The ids of the models that something applies to. Many lines share one set.
+pub type Models = Frozen<Set<Text>>
+
+pub data Topic {
+  place: Place,
+  title: Text,
+  is_procedure: Bool,
+  models: Models,
+  parent: Text? = none,
+  blocks: List<Conditional<Block>> = [],
+}
+
+// A part of a topic, with the models that the @if lines around it let through.
+pub data Conditional<T> { place: Place, models: Models, value: T }
 
 pub data Block { kind: BlockKind, text: Text }
 pub type BlockKind = paragraph | step | item

@@ -1,5 +1,6 @@
 // Reads the manual's source files, and reports every line that it can't make sense of.
-import ./manual { Block, BlockKind, Manual, Mistake, Place, Topic }
+import ./manual { Manual, Mistake, Models, Place }
+import ./section { Section }
 import ./syntax { Invalid }
 
 pub data Source { name: Text, text: Text }
@@ -19,13 +20,13 @@ pub fn parse(sources: [Source]) -> Manual {
 
 type Parser {
   manual: Manual = Manual { title: "", edition: "", models: Map(), topics: Map() },
+  all_models: Models = Frozen.of(Set<Text>()),
+  // The topic that's being read. It has no id if its heading was refused. Its lines are still read,
+  // so that they aren't blamed for the heading's mistake.
   section: Section? = none,
+  section_id: Text? = none,
   mistakes: List<Mistake> = [],
 }
-
-// The topic that's being read. It has no id if its heading was refused. Its lines are still read,
-// so that they aren't blamed for the heading's mistake.
-type Section { id: Text?, topic: Topic, block: Block? = none }
 
 fn Parser.read_source(edit self, source: Source) {
   for index, line in source.text.lines() {
@@ -52,7 +53,7 @@ fn Parser.read_line(edit self, line: Str, place: Place) {
     :blank => @end_block()
     :text(text) => {
       edit section = @section else fail Invalid { message: "this text isn't in a topic" }
-      section.add_text(text)
+      section.add_text(text, place)
     }
     :directive(name, argument) => {
       @end_block()
@@ -62,8 +63,10 @@ fn Parser.read_line(edit self, line: Str, place: Place) {
 }
 
 fn Parser.read_directive(edit self, name: Str, argument: Str, place: Place) {
-  if name is "manual" | "edition" | "model" and @section is not none {
-    fail Invalid { message: "@{name} has to come before the file's first topic" }
+  // A condition such as "not solo" is worked out as it's read, so it needs all the models.
+  is_past_header = @section is not none or not @manual.topics.is_empty()
+  if name is "manual" | "edition" | "model" and is_past_header {
+    fail Invalid { message: "@{name} has to come before the first topic" }
   }
 
   match name {
@@ -74,7 +77,7 @@ fn Parser.read_directive(edit self, name: Str, argument: Str, place: Place) {
     "procedure" => @begin_section(argument, place, is_procedure: true)
     else => {
       edit section = @section else fail Invalid { message: "@{name} isn't in a topic" }
-      section.read_directive(name, argument)
+      section.read_directive(name, argument, place, @manual)
     }
   }
 }
@@ -86,16 +89,18 @@ fn set_once(edit field: Text, name: Str, argument: Str) {
 
 fn Parser.add_model(edit self, argument: Str) {
   heading = syntax.read_heading(argument)
+  if heading.id == "not" { fail Invalid { message: "a model's id can't be 'not'" } }
   if @manual.models.has(heading.id) {
     fail Invalid { message: "there's already a model '{heading.id}'" }
   }
 
   @manual.models[heading.id] = heading.title
+  @all_models.edit_value(models => { _ = models.add(heading.id) })
 }
 
 fn Parser.begin_section(edit self, argument: Str, place: Place, is_procedure: Bool) {
   @end_section()
-  @section = Section { id: none, topic: Topic { place, title: "", is_procedure } }
+  @section = Section(place, "", is_procedure, @all_models)
 
   heading = syntax.read_heading(argument)
   if @manual.topics.get(heading.id) is some(first) {
@@ -104,36 +109,17 @@ fn Parser.begin_section(edit self, argument: Str, place: Place, is_procedure: Bo
     }
   }
 
-  @section = Section { id: heading.id, topic: Topic { place, title: heading.title, is_procedure } }
+  @section = Section(place, heading.title, is_procedure, @all_models)
+  @section_id = heading.id
 }
 
 fn Parser.end_section(edit self) {
   @end_block()
   section = @section.take() else return
-  if section.id is some(id) { @manual.topics[id] = section.topic }
+  for place in section.unclosed_branches() { @report(place, "this @if has no @end") }
+  if @section_id.take() is some(id) { @manual.topics[id] = section.finish() }
 }
 
 fn Parser.end_block(edit self) {
-  edit section = @section else return
-  if section.block.take() is some(block) { section.topic.blocks.push(block) }
-}
-
-fn Section.read_directive(edit self, name: Str, argument: Str) {
-  match name {
-    "item" => @begin_block(:item, syntax.read_words(argument))
-    "step" if @topic.is_procedure => @begin_block(:step, syntax.read_words(argument))
-    "step" => fail Invalid { message: "only a @procedure has steps" }
-    else => fail Invalid { message: "there's no directive @{name}" }
-  }
-}
-
-fn Section.begin_block(edit self, kind: BlockKind, text: Str) { @block = Block { kind, text } }
-
-// Continues the open paragraph, step or item, or else begins a paragraph.
-fn Section.add_text(edit self, text: Str) {
-  if edit @block is some(block) {
-    block.text.add(" {text}")
-  } else {
-    @begin_block(:paragraph, text)
-  }
+  if edit @section is some(section) { section.end_block() }
 }

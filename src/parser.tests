@@ -1,3 +1,4 @@
+import ./manual { Block }
 import ./samples { manual_of }
 
 fn mistakes_in(topics: Str) -> List<Text> {
@@ -27,7 +28,7 @@ test "a block runs until a blank line or a directive" {
       the lid.
     @item Gently.
     """)
-  expect parsed.topics["fill"].blocks == [
+  expect parsed.topics["fill"].blocks.map(block => block.value) == [
     Block { kind: :paragraph, text: "Use fresh water." },
     Block { kind: :paragraph, text: "Every day:" },
     Block { kind: :step, text: "Lift the lid." },
@@ -54,6 +55,74 @@ test "every mistake is reported, with its line" {
       "m:5: only a @procedure has steps",
       "m:6: there's no directive @itme",
       "m:7: 'a' is already defined at m:4",
-      "m:9: @model has to come before the file's first topic",
+      "m:9: @model has to come before the first topic",
+    ]
+}
+
+fn listed(models: Models) -> Text { models.value.keys().sorted().join(" ") }
+
+test "a topic is for its parent's models, unless it names its own" {
+  parsed = manual_of("""
+    @topic any: Any
+    @topic steam: Steam
+    @for duo pro
+    @topic wand: Wand
+    @under steam
+    @topic tip: Tip
+    @for not pro
+    @under wand
+    @topic stray: Stray
+    @under steam
+    @for solo
+    """)
+  expect parsed.topics.map((_, topic) => listed(topic.models))
+    == ["duo pro solo", "duo pro", "duo pro", "duo", "solo"]
+  expect parsed.topics["tip"].parent == "wand"
+}
+
+test "conditions nest" {
+  parsed = manual_of("""
+    @topic a: A
+    @if not solo
+      One.
+      @if pro solo
+        Two.
+      @else
+        Three.
+      @end
+    @else
+      Four.
+    @end
+    Five.
+    """)
+  expect parsed.topics["a"].blocks.map(block => listed(block.models))
+    == ["duo pro", "pro", "duo", "solo", "duo pro solo"]
+}
+
+test "mistakes in conditions and parents are reported once each" {
+  expect mistakes_in("""
+    @topic a: A
+    @under a
+    @for duo
+    @for pro
+    @else
+    @end
+    @if mini
+    @for solo
+    @else pro
+    @else
+    @end
+    @if solo
+    """)
+    == [
+      "m:2: there's no earlier topic 'a'",
+      "m:4: there's already a @for line",
+      "m:5: this @else has no @if",
+      "m:6: this @end has no @if",
+      "m:7: there's no model 'mini'",
+      "m:8: @for is about the whole topic, so it can't be inside an @if",
+      "m:9: expected nothing after @else",
+      "m:10: this is a second @else",
+      "m:12: this @if has no @end",
     ]
 }

@@ -1,4 +1,4 @@
-// The small pieces of the manual's notation: lines, ids and headings.
+// The small pieces of the manual's notation: lines, ids, headings and conditions.
 
 // Why a piece of source can't be read. The parser adds where it was.
 pub data Invalid { message: Text }
@@ -52,4 +52,24 @@ pub fn read_words(argument: Str) -> Text {
   }
 
   argument
+}
+
+pub data Condition { is_negated: Bool, named: Set<Text> }
+
+// Reads "duo pro" or "not solo".
+pub fn read_condition(argument: Str, known: Set<Text>) -> Condition {
+  words = argument.words().list()
+  is_negated = words.first() == "not"
+  named = words[if is_negated { 1 } else { 0 }..]
+  if named.is_empty() { fail Invalid { message: "expected the ids of some models" } }
+  if named.first_where(id => not known.has(id)) is some(unknown) {
+    fail Invalid { message: "there's no model '{unknown}'" }
+  }
+
+  Condition { is_negated, named: Set.of(named.map(id => "{id}")) }
+}
+
+// Returns those of the models that meet the condition.
+pub fn Condition.select(self, models: Set<Text>) -> Set<Text> {
+  if @is_negated { models.difference(@named) } else { models.intersection(@named) }
 }

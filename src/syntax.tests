@@ -19,3 +19,10 @@ test "a heading has an id and a title, which may have colons of its own" {
   expect read_heading("e4 : Error 4: no water") == Heading { id: "e4", title: "Error 4: no water" }
   expect read_heading(each("e4", "e4:", ": Title")) fails Invalid { .. }
 }
+
+test "a condition names models, or after 'not' the ones to leave out" {
+  known = Set<Text>.of(["a", "b", "c"])
+  expect read_condition("a c", known).select(known) == Set<Text>.of(["a", "c"])
+  expect read_condition("not a c", known).select(known) == Set<Text>.of(["b"])
+  expect read_condition(each("", "not", "d", "a not b", "a,b"), known) fails Invalid { .. }
+}
