@@ -1,4 +1,5 @@
 // The manual as the writers wrote it, for all models at once.
+import ./help_file { Block }
 
 pub data Manual {
   title: Text,
@@ -22,8 +23,9 @@ pub data Topic {
 // A part of a topic, with the models that the @if lines around it let through.
 pub data Conditional<T> { place: Place, models: Models, value: T }
 
-pub data Block { kind: BlockKind, text: Text }
-pub type BlockKind = paragraph | step | item
+pub fn Manual.includes(self, topic_id: Str, model: Str) -> Bool {
+  @topics.get(topic_id) is some(topic) and topic.models.has(model)
+}
 
 // A line of the manual's source.
 pub data Place { file: Text, line: Int }

@@ -1,4 +1,4 @@
-import ./manual { Block }
+import ./help_file { Block }
 import ./samples { manual_of }
 
 fn mistakes_in(topics: Str) -> List<Text> {

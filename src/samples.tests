@@ -1,4 +1,6 @@
 // Helpers for tests that start from a manual's source.
+import ./compiler { Refused }
+import ./help_file { HelpFile }
 import ./manual { Manual }
 import ./parser { Source }
 
@@ -8,4 +10,14 @@ pub const header =
 
 pub fn manual_of(topics: Str) -> Manual {
   parser.parse([Source { name: "header", text: header }, Source { name: "m", text: topics }])
+}
+
+pub fn file_of(topics: Str, model: Str = "solo") -> HelpFile {
+  compiler.compile(manual_of(topics), model)
+}
+
+// Returns the reasons why the model's file can't be compiled.
+pub fn refusals(topics: Str, model: Str = "solo") -> List<Text> {
+  _ = file_of(topics, model) catch Refused(e) { return e.mistakes.map(each => each.describe()) }
+  []
 }

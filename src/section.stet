@@ -1,5 +1,6 @@
 // Reads the lines of one topic, and keeps track of which models each is for.
-import ./manual { Block, BlockKind, Conditional, Manual, Models, Place, Topic }
+import ./help_file { Block, BlockKind }
+import ./manual { Conditional, Manual, Models, Place, Topic }
 import ./syntax { Condition, Invalid }
 
 pub type Section {

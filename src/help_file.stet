@@ -1,0 +1,68 @@
+// One model's help file, and how it's stored.
+import bytes { Bytes }
+import crc
+
+pub data HelpFile {
+  manual: Text,
+  edition: Text,
+  model: Text,
+  model_name: Text,
+  // The contents tree is these topics' parents, with siblings in this order.
+  topics: Map<Text, Page>,
+}
+
+pub HelpFile is Bytes { is_saved = true }
+
+// A topic as one model has it.
+pub data Page { title: Text, is_procedure: Bool, parent: Text?, blocks: List<Block> }
+
+pub data Block { kind: BlockKind, text: Text }
+pub type BlockKind = paragraph | step | item
+
+// Whether all that the file refers to is in the file.
+pub fn HelpFile.is_complete(self) -> Bool {
+  every _, page in @topics { page.parent is not some(parent) or @topics.has(parent) }
+}
+
+pub table Damage | message: Str {
+  not_help_file  | "it isn't a help file"
+  other_version  | "it's in a version of the format that this program doesn't know"
+  wrong_checksum | "it's damaged or cut short"
+  malformed      | "its contents are malformed"
+}
+
+// A file is the signature, the version, a CRC-32 of the payload, and the payload.
+const signature = "EQHF"
+const version: u8 = 1
+const version_at = 4
+const checksum_at = 5
+const payload_at = 9
+
+pub fn encode(file: HelpFile) -> List<u8> {
+  payload = bytes.encode(file)
+  var stored = copy signature.bytes
+  stored.push(version)
+  stored.put_le32(crc.crc32(0, payload))
+  stored.extend(payload)
+  stored
+}
+
+pub fn decode(stored: [u8]) -> HelpFile {
+  claim if succeeds { result.is_complete() }
+
+  if not stored.starts_with(signature) { fail Damage.not_help_file }
+  if stored.size < payload_at { fail Damage.wrong_checksum }
+  if stored[version_at] != version { fail Damage.other_version }
+  payload = stored[payload_at..]
+  if stored.le32(checksum_at) != crc.crc32(0, payload) { fail Damage.wrong_checksum }
+  file = bytes.try_decode<HelpFile>(payload) else fail Damage.malformed
+  if not file.is_complete() { fail Damage.malformed }
+  file
+}
+
+pub fn reads_back(file: HelpFile) -> Bool {
+  require file.is_complete()
+  claim succeeds and result
+
+  decode(encode(file)) == file
+}
