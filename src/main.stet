@@ -1,15 +1,18 @@
-// The command line. It exits with 1 if the manual has a mistake, and with 2 if the arguments or
-// files can't be used.
+// The command line. It exits with 1 if the manual has a mistake or a lookup finds nothing, and
+// with 2 if the arguments or files can't be used.
 import cli
 import io
 import printf
+import ./display
 import ./edition { Rejected }
 import ./parser { Source, Unreadable }
 import ./storage { Unusable }
 
 // Compiles a manual into a help file for each machine model.
 type Command =
-  | build(sources: Sources, Build)  // compile the manual's source files, in the order given
+  | build(sources: Sources, Build)     // compile the manual's source files, in the order given
+  | show(file: cli.File, topic: Text)  // display a topic
+  | contents(file: cli.File)           // display the contents tree
 
 type Sources = List<cli.File> where it.size > 0
 
@@ -20,12 +23,15 @@ data Build {
 Command is cli.Cli
 Build is cli.Cli { out as "-o --out FOLDER" }
 
+type NotFound { what: Text }
+
 fn main() -> u8 {
   command = cli.read<Command>("helpc") catch e { return cli.report(e) }
   run(command) catch e {
     return match e {
       Unreadable(unreadable) => report(1, unreadable.mistakes.map(mistake => mistake.describe()))
       Rejected(rejected) => report(1, rejected.reasons)
+      NotFound(missing) => report(1, ["helpc: this file has no {missing.what}"])
       Unusable(unusable) => report(2, ["helpc: {unusable.message}"])
     }
   }
@@ -36,12 +42,14 @@ fn main() -> u8 {
 fn run(command: Command) {
   match command {
     :build(sources, options) => build(sources, options)
+    :show(file, topic) => show(file.path(), topic)
+    :contents(file) => print(display.contents(storage.read_help_file(file.path())))
   }
 }
 
 fn build(sources: Sources, options: Build) {
   source = parser.parse(sources.map(file => Source {
-    name: "{file}",
+    name: file.text(),
     text: storage.read_source(file.path()),
   }))
 
@@ -57,6 +65,17 @@ fn build(sources: Sources, options: Build) {
   if options.out is none {
     Console.print("Nothing was written, since there's no --out.")
   }
+}
+
+fn show(path: Path, topic: Str) {
+  file = storage.read_help_file(path)
+  if not file.topics.has(topic) { fail NotFound { what: "topic '{topic}'" } }
+  print(display.topic(file, topic))
+}
+
+// A help file may come from anywhere, so its text mustn't be able to control the terminal.
+fn print(lines: [Text]) {
+  for line in lines { Console.print(printf.replace_control_chars(line)) }
 }
 
 fn report(exit_code: u8, lines: [Text]) -> u8 {

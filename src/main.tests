@@ -3,6 +3,8 @@ import server/scenarios {
   CommandResult, check_all_or_nothing, check_concurrent, read_file_bytes, run_command,
   start_command, write_file,
 }
+import ./help_file
+import ./samples
 
 const header = "@manual Coffee\n@edition 1\n@model solo: Solo\n@model duo: Duo\n"
 
@@ -80,5 +82,28 @@ test "a reader that goes away ends the tool with 141" with scenarios {
     process = start_command("build header topics")
     process.close_output()
     expect process.wait_for_exit(1m) == 141
+  })
+}
+
+test "show and contents display what was built" with scenarios {
+  with_tool(() => {
+    expect run_command("build header topics --out v1").exit_code == 0
+    expect run_command("contents v1/duo.hlp").stdout
+      == "Coffee, edition 1, for the Duo\n\nCare [care]\n  Steam wand [wand]\n"
+    expect run_command("show v1/duo.hlp wand")
+      == CommandResult { stdout: "Steam wand\n==========\nIn: Care [care]\n" }
+    expect run_command("show v1/solo.hlp wand")
+      == CommandResult { exit_code: 1, stderr: "helpc: this file has no topic 'wand'\n" }
+    expect run_command("contents header")
+      == CommandResult { exit_code: 2, stderr: "helpc: header: it isn't a help file\n" }
+  })
+}
+
+test "a forged file can't control the terminal" with scenarios {
+  var file = samples.file_of("@topic a: A")
+  file.topics["a"].title = "\u{1b}[2J"
+  with_tool(() => {
+    write_file("forged", help_file.encode(file))
+    expect run_command("show forged a").stdout.starts_with("\u{fffd}[2J\n")
   })
 }

@@ -10,6 +10,11 @@ pub fn read_source(path: Path) -> Text {
   io.read_text(path) catch e { fail Unusable { message: "{e.unquoted()}" } }
 }
 
+pub fn read_help_file(path: Path) -> HelpFile {
+  stored = io.read(path) catch e { fail Unusable { message: "{e.unquoted()}" } }
+  help_file.decode(stored) catch damage { fail Unusable { message: "{path}: {damage.message}" } }
+}
+
 pub fn file_name(model: Str) -> Text { "{model}.hlp" }
 
 // The folder appears whole or not at all. It has to be new, since one that's already there may be

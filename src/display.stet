@@ -1,0 +1,74 @@
+// Lays out the parts of a help file as lines for a terminal.
+import unicode
+import unicode/wrapping
+import ./help_file { Block, HelpFile, Page }
+
+const width = 80
+
+pub fn topic(file: HelpFile, id: Str) -> List<Text> {
+  require file.is_complete(), file.topics.has(id)
+
+  page = file.topics[id]
+  heading(file, page) + body(page.blocks) + subtopics(file, id)
+}
+
+fn heading(file: HelpFile, page: Page) -> List<Text> {
+  var lines: List<Text> = [page.title, "=".repeat(unicode.display_width(page.title))]
+  if page.parent is some(parent) { lines.push("In: {reference(file, parent)}") }
+  lines
+}
+
+// Steps are numbered here, since each model may have different ones.
+fn body(blocks: [Block]) -> List<Text> {
+  var lines = List<Text>(), steps = 0
+  for at, block in blocks {
+    is_in_list = at > 0 and block.kind is not :paragraph and blocks[at - 1].kind is not :paragraph
+    if not is_in_list { lines.push("") }
+    if block.kind is :step { steps += 1 }
+    marker = match block.kind {
+      :paragraph => ""
+      :step => "{steps}. ".pad_start(4)
+      :item => "  - "
+    }
+
+    lines.append(wrap(marker, block.text))
+  }
+
+  lines
+}
+
+fn wrap(marker: Str, text: Str) -> List<Text> {
+  rows =
+    wrapping.at_spaces(text, F64(width - marker.size), word => F64(unicode.display_width(word)))
+  var lines = List<Text>()
+  for at, row in rows {
+    lines.push(if at == 0 { "{marker}{row}" } else { " ".repeat(marker.size) + row })
+  }
+
+  lines
+}
+
+fn subtopics(file: HelpFile, id: Str) -> List<Text> {
+  children = file.topics.filter_map((child, page) => {
+    if page.parent == id { "  {reference(file, child)}" } else { none }
+  })
+
+  if children.is_empty() { [] } else { ["", "In this section:"] + children }
+}
+
+pub fn contents(file: HelpFile) -> List<Text> {
+  var children = Map<Text?, List<Text>>()
+  for id, page in file.topics { children.get_or_insert(page.parent, []).push(id) }
+
+  var lines: List<Text> = ["{file.manual}, edition {file.edition}, for the {file.model_name}", ""]
+  var pending = (children.get(none) else []).reversed().map(id => (id, 0))
+  while pending.pop() is some((id, depth)) {
+    lines.push("  ".repeat(depth) + reference(file, id))
+    for _, child in reverse (children.get(id) else []) { pending.push((child, depth + 1)) }
+  }
+
+  lines
+}
+
+// The id in brackets is what a reader gives to the show command.
+fn reference(file: HelpFile, id: Str) -> Text { "{file.topics[id].title} [{id}]" }

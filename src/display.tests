@@ -1,0 +1,51 @@
+import ./samples { file_of }
+
+const tree = """
+  @topic use: Use
+  @topic care: Care
+  @topic milk: Milk
+  @under use
+  @topic wand: Wand
+  @under milk
+  @for not solo
+  @topic tea: Tea
+  @under use
+  """
+
+test "the contents are a tree, with siblings in the manual's order" {
+  expect contents(file_of(tree, "duo")) == [
+    "Coffee, edition 1, for the Duo",
+    "",
+    "Use [use]",
+    "  Milk [milk]",
+    "    Wand [wand]",
+    "  Tea [tea]",
+    "Care [care]",
+  ]
+}
+
+test "a topic names its parent and its children" {
+  expect topic(file_of(tree, "duo"), "milk")
+    == ["Milk", "====", "In: Use [use]", "", "In this section:", "  Wand [wand]"]
+  expect topic(file_of(tree, "solo"), "milk") == ["Milk", "====", "In: Use [use]"]
+}
+
+test "steps are numbered for the model, and go on after a paragraph" {
+  topics = """
+    @procedure p: Réglage
+    @step Start.
+    @if duo
+    @step Steam.
+    @end
+    Wait.
+    @step Stop.
+    @item Gently.
+    """
+  expect topic(file_of(topics), "p")
+    == ["Réglage", "=======", "", " 1. Start.", "", "Wait.", "", " 2. Stop.", "  - Gently."]
+}
+
+test "long text wraps at 80 columns, under its marker" {
+  word = "é".repeat(37)
+  expect wrap("  - ", "{word} {word}é x") == ["  - {word} {word}é", "    x"]
+}
