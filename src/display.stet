@@ -1,7 +1,7 @@
 // Lays out the parts of a help file as lines for a terminal.
 import unicode
 import unicode/wrapping
-import ./help_file { Block, HelpFile, Page }
+import ./help_file { Block, HelpFile, Page, Span }
 
 const width = 80
 
@@ -9,7 +9,7 @@ pub fn topic(file: HelpFile, id: Str) -> List<Text> {
   require file.is_complete(), file.topics.has(id)
 
   page = file.topics[id]
-  heading(file, page) + body(page.blocks) + subtopics(file, id)
+  heading(file, page) + body(file, page.blocks) + subtopics(file, id)
 }
 
 fn heading(file: HelpFile, page: Page) -> List<Text> {
@@ -19,7 +19,7 @@ fn heading(file: HelpFile, page: Page) -> List<Text> {
 }
 
 // Steps are numbered here, since each model may have different ones.
-fn body(blocks: [Block]) -> List<Text> {
+fn body(file: HelpFile, blocks: [Block]) -> List<Text> {
   var lines = List<Text>(), steps = 0
   for at, block in blocks {
     is_in_list = at > 0 and block.kind is not :paragraph and blocks[at - 1].kind is not :paragraph
@@ -31,10 +31,18 @@ fn body(blocks: [Block]) -> List<Text> {
       :item => "  - "
     }
 
-    lines.append(wrap(marker, block.text))
+    lines.append(wrap(marker, block.spans.map(span => span_text(file, span)).join("")))
   }
 
   lines
+}
+
+fn span_text(file: HelpFile, span: Span) -> Text {
+  match span {
+    :words(words) => words
+    :link(id, some(label)) => "{label} [{id}]"
+    :link(id, none) => reference(file, id)
+  }
 }
 
 fn wrap(marker: Str, text: Str) -> List<Text> {

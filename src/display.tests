@@ -49,3 +49,8 @@ test "long text wraps at 80 columns, under its marker" {
   word = "é".repeat(37)
   expect wrap("  - ", "{word} {word}é x") == ["  - {word} {word}é", "    x"]
 }
+
+test "a link shows its label or its topic's title, and the id to look up" {
+  file = file_of("@topic a: A\nSee [[b]], or [[b|this]].\n@topic b: Boiler")
+  expect topic(file, "a").last() == "See Boiler [b], or this [b]."
+}

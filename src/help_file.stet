@@ -16,12 +16,23 @@ pub HelpFile is Bytes { is_saved = true }
 // A topic as one model has it.
 pub data Page { title: Text, is_procedure: Bool, parent: Text?, blocks: List<Block> }
 
-pub data Block { kind: BlockKind, text: Text }
+pub data Block { kind: BlockKind, spans: List<Span> }
 pub type BlockKind = paragraph | step | item
+
+// A link with no label is shown as its topic's title.
+pub type Span = words(Text) | link(topic: Text, label: Text?)
 
 // Whether all that the file refers to is in the file.
 pub fn HelpFile.is_complete(self) -> Bool {
-  every _, page in @topics { page.parent is not some(parent) or @topics.has(parent) }
+  every _, page in @topics {
+    (page.parent is not some(parent) or @topics.has(parent)) and @has_linked_topics(page.blocks)
+  }
+}
+
+fn HelpFile.has_linked_topics(self, blocks: [Block]) -> Bool {
+  blocks.all(block => {
+    block.spans.all(span => span is not :link(topic, _) or @topics.has(topic))
+  })
 }
 
 pub table Damage | message: Str {

@@ -32,6 +32,10 @@ test "other files and other versions are told apart from damage" {
 
 test "a file that refers to what it doesn't have is refused, even with the right checksum" {
   var file = sample()
-  file.topics["a"].parent = "gone"
+  match each(0..2) {
+    0 => file.topics["a"].parent = "gone"
+    else => file.topics["a"].blocks[0].spans.push(:link("gone", none))
+  }
+
   expect decode(encode(file)) fails :malformed
 }

@@ -121,5 +121,6 @@ fn Parser.end_section(edit self) {
 }
 
 fn Parser.end_block(edit self) {
-  if edit @section is some(section) { section.end_block() }
+  edit section = @section else return
+  section.end_block() catch mistake { @mistakes.push(mistake) }
 }

@@ -29,10 +29,10 @@ test "a block runs until a blank line or a directive" {
     @item Gently.
     """)
   expect parsed.topics["fill"].blocks.map(block => block.value) == [
-    Block { kind: :paragraph, text: "Use fresh water." },
-    Block { kind: :paragraph, text: "Every day:" },
-    Block { kind: :step, text: "Lift the lid." },
-    Block { kind: :item, text: "Gently." },
+    Block { kind: :paragraph, spans: [:words("Use fresh water.")] },
+    Block { kind: :paragraph, spans: [:words("Every day:")] },
+    Block { kind: :step, spans: [:words("Lift the lid.")] },
+    Block { kind: :item, spans: [:words("Gently.")] },
   ]
 }
 
@@ -125,4 +125,9 @@ test "mistakes in conditions and parents are reported once each" {
       "m:10: this is a second @else",
       "m:12: this @if has no @end",
     ]
+}
+
+test "a link may run over lines, and a bad one is reported at its block's first line" {
+  expect mistakes_in("@topic a: A\n[[a|over\nlines]]\n\nSee\n[[a\n@item Next.")
+    == ["m:5: a link has no closing ]]"]
 }

@@ -1,6 +1,6 @@
 // Reads the lines of one topic, and keeps track of which models each is for.
 import ./help_file { Block, BlockKind }
-import ./manual { Conditional, Manual, Models, Place, Topic }
+import ./manual { Conditional, Manual, Mistake, Models, Place, Topic }
 import ./syntax { Condition, Invalid }
 
 pub type Section {
@@ -8,8 +8,11 @@ pub type Section {
   all_models: Models,
   condition: Condition? = none,  // From the @for line.
   branches: List<Branch> = [],   // The @if lines that are open, outermost first.
-  block: Conditional<Block>? = none,
+  block: OpenBlock? = none,
 }
+
+// A link may run over several lines, so a block's links are only read when it ends.
+type OpenBlock { place: Place, kind: BlockKind, text: Text }
 
 // `otherwise` is what an @else would select, and is none once that has been read.
 type Branch { place: Place, models: Models, otherwise: Models? }
@@ -40,15 +43,20 @@ pub fn Section.read_directive(edit self, name: Str, argument: Str, place: Place,
 // Continues the open paragraph, step or item, or else begins a paragraph.
 pub fn Section.add_text(edit self, text: Str, place: Place) {
   edit block = @block else return @begin_block(:paragraph, text, place)
-  block.value.text.add(" {text}")
+  block.text.add(" {text}")
 }
 
 fn Section.begin_block(edit self, kind: BlockKind, text: Str, place: Place) {
-  @block = @conditional(Block { kind, text }, place)
+  @block = OpenBlock { place, kind, text }
 }
 
 pub fn Section.end_block(edit self) {
-  if @block.take() is some(block) { @topic.blocks.push(block) }
+  block = @block.take() else return
+  spans = syntax.read_spans(block.text) catch invalid {
+    fail Mistake { place: block.place, message: invalid.message }
+  }
+
+  @topic.blocks.push(@conditional(Block { kind: block.kind, spans }, block.place))
 }
 
 pub fn Section.unclosed_branches(self) -> List<Place> { @branches.map(branch => branch.place) }

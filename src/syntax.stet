@@ -1,4 +1,5 @@
-// The small pieces of the manual's notation: lines, ids, headings and conditions.
+// The small pieces of the manual's notation: lines, ids, headings, conditions and links.
+import ./help_file { Span }
 
 // Why a piece of source can't be read. The parser adds where it was.
 pub data Invalid { message: Text }
@@ -72,4 +73,40 @@ pub fn read_condition(argument: Str, known: Set<Text>) -> Condition {
 // Returns those of the models that meet the condition.
 pub fn Condition.select(self, models: Set<Text>) -> Set<Text> {
   if @is_negated { models.difference(@named) } else { models.intersection(@named) }
+}
+
+// Splits a block's text at its links, which are written [[id]] or [[id|label]].
+pub fn read_spans(text: Str) -> List<Span> {
+  var spans = List<Span>(), words = "", rest = text
+  while not rest.is_empty() {
+    special_at = rest.find_in(special) else rest.size
+    words.add(rest[..special_at])
+    rest = rest[special_at..]
+
+    if rest.strip_prefix("[[") is some(inside) {
+      (link, after) = inside.cut_text("]]")
+      rest = after else fail Invalid { message: "a link has no closing ]]" }
+      if not words.is_empty() { spans.push(:words(replace(edit words, ""))) }
+      spans.push(read_link(link))
+    } else if not rest.is_empty() {
+      if rest[0] == '\\' and rest.get(1) is some('\\' | '[' | '@' | '/') { rest = rest[1..] }
+      words.add(rest[..1])
+      rest = rest[1..]
+    }
+  }
+
+  if not words.is_empty() { spans.push(:words(words)) }
+  spans
+}
+
+const special = ascii_set("[\\")
+
+fn read_link(link: Str) -> Span {
+  (id, rest) = link.cut('|')
+  label = rest else return :link(read_id(id.trim()), none)
+  if label.is_blank() { fail Invalid { message: "a link's label is empty" } }
+
+  // This would be two links, of which the first was never closed.
+  if label.contains("[[") { fail Invalid { message: "a link has no closing ]]" } }
+  :link(read_id(id.trim()), label.trim())
 }

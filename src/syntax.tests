@@ -26,3 +26,16 @@ test "a condition names models, or after 'not' the ones to leave out" {
   expect read_condition("not a c", known).select(known) == Set<Text>.of(["b"])
   expect read_condition(each("", "not", "d", "a not b", "a,b"), known) fails Invalid { .. }
 }
+
+test "text is split at its links" {
+  expect read_spans("See [[a]][[ b | the bé ]], [sic]")
+    == [:words("See "), :link("a", none), :link("b", "the bé"), :words(", [sic]")]
+}
+
+test "a backslash escapes only what would otherwise be special" {
+  expect read_spans(`\@home \[[a]] \// C:\temp\\ \`) == [:words(`@home [[a]] // C:\temp\ \`)]
+}
+
+test "a malformed link is refused" {
+  expect read_spans(each("[[a", "[[]]", "[[a b]]", "[[a| ]]", "[[a|x] [[b]]")) fails Invalid { .. }
+}
