@@ -1,5 +1,5 @@
 // Compiles the manual into one model's help file.
-import ./help_file { Block, HelpFile, Page }
+import ./help_file { Block, HelpFile, Notice, Page }
 import ./manual { Conditional, Manual, Mistake, Topic }
 
 pub data Refused { mistakes: List<Mistake> }
@@ -15,18 +15,11 @@ pub fn compile(source: Manual, model: Str) -> HelpFile {
   }
 
   claim if succeeds { result.is_complete() }
+  claim if succeeds { has_required_warnings(result, source, model) }
 
-  var topics = Map<Text, Page>(), mistakes = List<Mistake>()
-  for id, topic in source.topics {
-    invariant if mistakes.is_empty() {
-      every _, page in topics { is_closed(page, source, model) }
-    }
-
-    if not topic.models.has(model) { continue }
-    mistakes.append(topic_mistakes(topic, source, model))
-    topics[id] = page_of(topic, model)
-  }
-
+  var mistakes = List<Mistake>()
+  topics = pages(source, model, edit mistakes)
+  warnings = notices(required_by(topics), source, model, edit mistakes)
   if not mistakes.is_empty() { fail Refused { mistakes } }
   HelpFile {
     manual: source.title,
@@ -34,12 +27,37 @@ pub fn compile(source: Manual, model: Str) -> HelpFile {
     model,
     model_name: source.models[model],
     topics,
+    warnings,
   }
+}
+
+// Each topic for the model lists every warning that it requires, and the file has that warning's
+// own text, which was written for this model and isn't empty.
+spec fn has_required_warnings(file: HelpFile, source: Manual, model: Str) -> Bool {
+  every id, topic in source.topics {
+    every required in topic.required_warnings {
+      if topic.models.has(model) and required.models.has(model) {
+        file.topics.get(id) is some(page)
+          and page.warnings.has(required.value)
+          and file.warnings.get(required.value) is some(notice)
+          and is_notice_of(notice, required.value, source, model)
+      }
+    }
+  }
+}
+
+spec fn is_notice_of(notice: Notice, id: Str, source: Manual, model: Str) -> Bool {
+  source.warnings.get(id) is some(warning)
+    and warning.models.has(model)
+    and notice.title == warning.title
+    and notice.blocks == selected(warning.blocks, model)
+    and not notice.blocks.is_empty()
 }
 
 // Whether all that the page refers to applies to the model.
 spec fn is_closed(page: Page, source: Manual, model: Str) -> Bool {
   (page.parent is not some(parent) or source.includes(parent, model))
+    and page.warnings.all(id => source.includes_warning(id, model))
     and links_are_included(page.blocks, source, model)
 }
 
@@ -47,6 +65,44 @@ spec fn links_are_included(blocks: [Block], source: Manual, model: Str) -> Bool 
   every block in blocks {
     every span in block.spans { span is not :link(topic, _) or source.includes(topic, model) }
   }
+}
+
+fn pages(source: Manual, model: Str, edit mistakes: List<Mistake>) -> Map<Text, Page> {
+  claim every id: Text { result.has(id) == source.includes(id, model) }
+  claim every id, page in result { is_page_of(page, source.topics[id], model) }
+  claim if mistakes.is_empty() {
+    every _, page in result { is_closed(page, source, model) }
+  }
+
+  var found = Map<Text, Page>()
+  for id, topic in source.topics {
+    invariant every done, page in found { is_page_of(page, source.topics[done], model) }
+    invariant if mistakes.is_empty() {
+      every _, page in found { is_closed(page, source, model) }
+    }
+
+    if not topic.models.has(model) { continue }
+    mistakes.append(topic_mistakes(topic, source, model))
+    found[id] = page_of(topic, model)
+  }
+
+  found
+}
+
+spec fn is_page_of(page: Page, topic: Topic, model: Str) -> Bool {
+  every required in topic.required_warnings {
+    if required.models.has(model) { page.warnings.has(required.value) }
+  }
+}
+
+fn required_by(topics: Map<Text, Page>) -> Set<Text> {
+  claim every _, page in topics {
+    every id in page.warnings { result.has(id) }
+  }
+
+  var required = Set<Text>()
+  for _, page in topics { required.extend(page.warnings) }
+  required
 }
 
 fn topic_mistakes(topic: Topic, source: Manual, model: Str) -> List<Mistake> {
@@ -57,7 +113,63 @@ fn topic_mistakes(topic: Topic, source: Manual, model: Str) -> List<Mistake> {
     mistakes.push(Mistake { place: topic.place, message: "its parent '{parent}' is excluded" })
   }
 
-  mistakes
+  mistakes + requirement_mistakes(topic.required_warnings, source, model)
+}
+
+fn requirement_mistakes(
+  required: [Conditional<Text>],
+  source: Manual,
+  model: Str,
+) -> List<Mistake> {
+  claim result.is_empty() == selected(required, model).all(id => source.includes_warning(id, model))
+
+  required
+    .filter(each => each.models.has(model) and not source.includes_warning(each.value, model))
+    .map(each => Mistake {
+      place: each.place,
+      message: "the required warning '{each.value}' {absence(source.warnings.has(each.value))}",
+    })
+}
+
+// Returns those of the required warnings that the model has. `requirement_mistakes` reports the
+// others.
+fn notices(
+  required: Set<Text>,
+  source: Manual,
+  model: Str,
+  edit mistakes: List<Mistake>,
+) -> Map<Text, Notice> {
+  claim every id in required { result.has(id) == source.includes_warning(id, model) }
+  claim if mistakes.is_empty() {
+    (old mistakes).is_empty() and every id, notice in result {
+      is_notice_of(notice, id, source, model) and links_are_included(notice.blocks, source, model)
+    }
+  }
+
+  var found = Map<Text, Notice>()
+  for id, warning in source.warnings {
+    invariant every done in required {
+      found.has(done) == (source.includes_warning(done, model) and not _rest.has(done))
+    }
+
+    invariant if mistakes.is_empty() {
+      (old mistakes).is_empty() and every done, notice in found {
+        is_notice_of(notice, done, source, model)
+          and links_are_included(notice.blocks, source, model)
+      }
+    }
+
+    if not required.has(id) or not warning.models.has(model) { continue }
+    blocks = selected(warning.blocks, model)
+    if blocks.is_empty() {
+      mistakes.push(Mistake { place: warning.place, message: "the warning '{id}' has no text" })
+    }
+
+    mistakes.append(link_mistakes(warning.blocks, source, model))
+    found[id] = Notice { title: warning.title, blocks }
+  }
+
+  found
 }
 
 fn link_mistakes(blocks: [Conditional<Block>], source: Manual, model: Str) -> List<Mistake> {
@@ -91,10 +203,13 @@ fn absence(is_in_manual: Bool) -> Str {
 }
 
 fn page_of(topic: Topic, model: Str) -> Page {
+  claim is_page_of(result, topic, model)
+
   Page {
     title: topic.title,
     is_procedure: topic.is_procedure,
     parent: topic.parent,
+    warnings: Set.of(selected(topic.required_warnings, model)).keys(),
     blocks: selected(topic.blocks, model),
   }
 }

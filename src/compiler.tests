@@ -45,3 +45,30 @@ test "a link to an excluded or unknown topic is refused, unless the model leaves
   expect refusals(topics, "duo") == []
   expect refusals(topics, "pro") == ["m:9: the linked topic 'stean' doesn't exist"]
 }
+
+const warned = """
+  @procedure p: P
+  @step Open it.
+  @requires hot hot
+  @if not solo
+  @requires steam
+  @end
+  @warning hot: Hot
+  It burns.
+  @warning steam: Steam
+  """
+
+test "a file has the warnings that its topics require, once each, and no others" {
+  solo = file_of("{warned}\nIt scalds.", "solo")
+  expect solo.topics["p"].warnings == ["hot"] and solo.warnings.keys() == ["hot"]
+  expect file_of("{warned}\nIt scalds.", "duo").topics["p"].warnings == ["hot", "steam"]
+}
+
+test "a required warning that's excluded, empty or unknown, or has a broken link, is refused" {
+  expect refusals("{warned}\n@for pro\nIt scalds.", "duo")
+    == ["m:5: the required warning 'steam' is excluded"]
+  expect refusals("{warned}\n@if pro\nIt scalds.\n@end", "duo")
+    == ["m:9: the warning 'steam' has no text"]
+  expect refusals("{warned}\nSee [[x]].", "duo") == ["m:10: the linked topic 'x' doesn't exist"]
+  expect refusals("@procedure p: P\n@requires p") == ["m:2: the required warning 'p' doesn't exist"]
+}

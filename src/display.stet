@@ -1,15 +1,17 @@
 // Lays out the parts of a help file as lines for a terminal.
 import unicode
 import unicode/wrapping
-import ./help_file { Block, HelpFile, Page, Span }
+import ./help_file { Block, HelpFile, Notice, Page, Span }
 
-const width = 80
+const page_width = 80
+const warning_margin = "! "
 
 pub fn topic(file: HelpFile, id: Str) -> List<Text> {
   require file.is_complete(), file.topics.has(id)
 
   page = file.topics[id]
-  heading(file, page) + body(file, page.blocks) + subtopics(file, id)
+  warnings = page.warnings.flat_map(required => warning(file, file.warnings[required]))
+  heading(file, page) + warnings + body(file, page.blocks, page_width) + subtopics(file, id)
 }
 
 fn heading(file: HelpFile, page: Page) -> List<Text> {
@@ -18,8 +20,14 @@ fn heading(file: HelpFile, page: Page) -> List<Text> {
   lines
 }
 
+fn warning(file: HelpFile, notice: Notice) -> List<Text> {
+  width = page_width - warning_margin.size
+  lines = wrap("WARNING: ", notice.title, width) + body(file, notice.blocks, width)
+  [""] + lines.map(line => "{(warning_margin + line).trim_end()}")
+}
+
 // Steps are numbered here, since each model may have different ones.
-fn body(file: HelpFile, blocks: [Block]) -> List<Text> {
+fn body(file: HelpFile, blocks: [Block], width: Int) -> List<Text> {
   var lines = List<Text>(), steps = 0
   for at, block in blocks {
     is_in_list = at > 0 and block.kind is not :paragraph and blocks[at - 1].kind is not :paragraph
@@ -31,7 +39,7 @@ fn body(file: HelpFile, blocks: [Block]) -> List<Text> {
       :item => "  - "
     }
 
-    lines.append(wrap(marker, block.spans.map(span => span_text(file, span)).join("")))
+    lines.append(wrap(marker, block.spans.map(span => span_text(file, span)).join(""), width))
   }
 
   lines
@@ -45,7 +53,7 @@ fn span_text(file: HelpFile, span: Span) -> Text {
   }
 }
 
-fn wrap(marker: Str, text: Str) -> List<Text> {
+fn wrap(marker: Str, text: Str, width: Int) -> List<Text> {
   rows =
     wrapping.at_spaces(text, F64(width - marker.size), word => F64(unicode.display_width(word)))
   var lines = List<Text>()

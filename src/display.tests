@@ -47,10 +47,36 @@ test "steps are numbered for the model, and go on after a paragraph" {
 
 test "long text wraps at 80 columns, under its marker" {
   word = "é".repeat(37)
-  expect wrap("  - ", "{word} {word}é x") == ["  - {word} {word}é", "    x"]
+  expect wrap("  - ", "{word} {word}é x", page_width) == ["  - {word} {word}é", "    x"]
 }
 
 test "a link shows its label or its topic's title, and the id to look up" {
   file = file_of("@topic a: A\nSee [[b]], or [[b|this]].\n@topic b: Boiler")
   expect topic(file, "a").last() == "See Boiler [b], or this [b]."
+}
+
+test "warnings come before all of a procedure's text, wherever they were required" {
+  topics = """
+    @warning hot: Hot parts
+    Let it cool.
+    @item See [[p]].
+    @procedure p: Open
+    First this.
+    @step Lift.
+    @requires hot
+    """
+  expect topic(file_of(topics), "p").join("\n") == """
+    Open
+    ====
+
+    ! WARNING: Hot parts
+    !
+    ! Let it cool.
+    !
+    !   - See Open [p].
+
+    First this.
+
+     1. Lift.
+    """
 }

@@ -9,12 +9,22 @@ pub data HelpFile {
   model_name: Text,
   // The contents tree is these topics' parents, with siblings in this order.
   topics: Map<Text, Page>,
+  warnings: Map<Text, Notice>,
 }
 
 pub HelpFile is Bytes { is_saved = true }
 
 // A topic as one model has it.
-pub data Page { title: Text, is_procedure: Bool, parent: Text?, blocks: List<Block> }
+pub data Page {
+  title: Text,
+  is_procedure: Bool,
+  parent: Text?,
+  warnings: List<Text>,
+  blocks: List<Block>,
+}
+
+// A shared warning as one model has it.
+pub data Notice { title: Text, blocks: List<Block> }
 
 pub data Block { kind: BlockKind, spans: List<Span> }
 pub type BlockKind = paragraph | step | item
@@ -24,15 +34,20 @@ pub type Span = words(Text) | link(topic: Text, label: Text?)
 
 // Whether all that the file refers to is in the file.
 pub fn HelpFile.is_complete(self) -> Bool {
-  every _, page in @topics {
-    (page.parent is not some(parent) or @topics.has(parent)) and @has_linked_topics(page.blocks)
-  }
+  @topics.all((_, page) => @has_all_for(page))
+    and @warnings.all(
+      (_, notice) => not notice.blocks.is_empty() and @has_linked_topics(notice.blocks)
+    )
+}
+
+fn HelpFile.has_all_for(self, page: Page) -> Bool {
+  (page.parent is not some(parent) or @topics.has(parent))
+    and page.warnings.all(id => @warnings.has(id))
+    and @has_linked_topics(page.blocks)
 }
 
 fn HelpFile.has_linked_topics(self, blocks: [Block]) -> Bool {
-  blocks.all(block => {
-    block.spans.all(span => span is not :link(topic, _) or @topics.has(topic))
-  })
+  blocks.all(block => block.spans.all(span => span is not :link(topic, _) or @topics.has(topic)))
 }
 
 pub table Damage | message: Str {
@@ -75,5 +90,17 @@ pub fn reads_back(file: HelpFile) -> Bool {
   require file.is_complete()
   claim succeeds and result
 
-  decode(encode(file)) == file
+  stored = encode(file)
+  prove bytes.spells(stored[payload_at..], file)
+  prove every other: HelpFile {
+    if other == file { other.is_complete() }
+  } by {
+    equal_is_complete(file, other)
+  }
+
+  decode(stored) == file
+}
+
+proof fn equal_is_complete(a: HelpFile, b: HelpFile) {
+  claim if a == b and a.is_complete() { b.is_complete() }
 }

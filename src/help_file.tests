@@ -1,7 +1,9 @@
 import ./samples { file_of }
 
 fn sample() -> HelpFile {
-  file_of("@topic z: Z\nText.\n@procedure a: A\n@under z\n@step Go.")
+  file_of(
+    "@topic z: Z\nText.\n@procedure a: A\n@under z\n@requires w\n@step Go.\n@warning w: W\nHot."
+  )
 }
 
 test "a file reads back with its topics in order" {
@@ -32,8 +34,11 @@ test "other files and other versions are told apart from damage" {
 
 test "a file that refers to what it doesn't have is refused, even with the right checksum" {
   var file = sample()
-  match each(0..2) {
+  match each(0..5) {
     0 => file.topics["a"].parent = "gone"
+    1 => file.warnings.clear()
+    2 => file.warnings["w"].blocks.clear()
+    3 => file.warnings["w"].blocks[0].spans.push(:link("gone", none))
     else => file.topics["a"].blocks[0].spans.push(:link("gone", none))
   }
 

@@ -5,7 +5,8 @@ pub data Manual {
   title: Text,
   edition: Text,
   models: Map<Text, Text>,  // Each model's id, and the name that people know it by.
-  topics: Map<Text, Topic>,
+  topics: Map<Text, Topic> = Map(),
+  warnings: Map<Text, Warning> = Map(),
 }
 
 // The ids of the models that something applies to. Many lines share one set.
@@ -17,14 +18,21 @@ pub data Topic {
   is_procedure: Bool,
   models: Models,
   parent: Text? = none,
+  required_warnings: List<Conditional<Text>> = [],
   blocks: List<Conditional<Block>> = [],
 }
 
-// A part of a topic, with the models that the @if lines around it let through.
+pub data Warning { place: Place, title: Text, models: Models, blocks: List<Conditional<Block>> }
+
+// A part of a topic or a warning, with the models that the @if lines around it let through.
 pub data Conditional<T> { place: Place, models: Models, value: T }
 
 pub fn Manual.includes(self, topic_id: Str, model: Str) -> Bool {
   @topics.get(topic_id) is some(topic) and topic.models.has(model)
+}
+
+pub fn Manual.includes_warning(self, id: Str, model: Str) -> Bool {
+  @warnings.get(id) is some(warning) and warning.models.has(model)
 }
 
 // A line of the manual's source.

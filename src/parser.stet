@@ -1,6 +1,6 @@
 // Reads the manual's source files, and reports every line that it can't make sense of.
 import ./manual { Manual, Mistake, Models, Place }
-import ./section { Section }
+import ./section { Kind, Section }
 import ./syntax { Invalid }
 
 pub data Source { name: Text, text: Text }
@@ -19,10 +19,11 @@ pub fn parse(sources: [Source]) -> Manual {
 }
 
 type Parser {
-  manual: Manual = Manual { title: "", edition: "", models: Map(), topics: Map() },
+  manual: Manual = Manual { title: "", edition: "", models: Map() },
+  is_past_header: Bool = false,
   all_models: Models = Frozen.of(Set<Text>()),
-  // The topic that's being read. It has no id if its heading was refused. Its lines are still read,
-  // so that they aren't blamed for the heading's mistake.
+  // The topic or warning that's being read. It has no id if its heading was refused. Its lines are
+  // still read, so that they aren't blamed for the heading's mistake.
   section: Section? = none,
   section_id: Text? = none,
   mistakes: List<Mistake> = [],
@@ -64,17 +65,17 @@ fn Parser.read_line(edit self, line: Str, place: Place) {
 
 fn Parser.read_directive(edit self, name: Str, argument: Str, place: Place) {
   // A condition such as "not solo" is worked out as it's read, so it needs all the models.
-  is_past_header = @section is not none or not @manual.topics.is_empty()
-  if name is "manual" | "edition" | "model" and is_past_header {
-    fail Invalid { message: "@{name} has to come before the first topic" }
+  if name is "manual" | "edition" | "model" and @is_past_header {
+    fail Invalid { message: "@{name} has to come before the first topic or warning" }
   }
 
   match name {
     "manual" => set_once(edit @manual.title, name, argument)
     "edition" => set_once(edit @manual.edition, name, argument)
     "model" => @add_model(argument)
-    "topic" => @begin_section(argument, place, is_procedure: false)
-    "procedure" => @begin_section(argument, place, is_procedure: true)
+    "topic" => @begin_section(:topic, argument, place)
+    "procedure" => @begin_section(:procedure, argument, place)
+    "warning" => @begin_section(:warning, argument, place)
     else => {
       edit section = @section else fail Invalid { message: "@{name} isn't in a topic" }
       section.read_directive(name, argument, place, @manual)
@@ -98,18 +99,18 @@ fn Parser.add_model(edit self, argument: Str) {
   @all_models.edit_value(models => { _ = models.add(heading.id) })
 }
 
-fn Parser.begin_section(edit self, argument: Str, place: Place, is_procedure: Bool) {
+fn Parser.begin_section(edit self, kind: Kind, argument: Str, place: Place) {
   @end_section()
-  @section = Section(place, "", is_procedure, @all_models)
+  @is_past_header = true
+  @section = Section(kind, place, "", @all_models)
 
   heading = syntax.read_heading(argument)
-  if @manual.topics.get(heading.id) is some(first) {
-    fail Invalid {
-      message: "'{heading.id}' is already defined at {first.place.file}:{first.place.line}",
-    }
+  defined_at = @manual.topics.get(heading.id)?.place else @manual.warnings.get(heading.id)?.place
+  if defined_at is some(first) {
+    fail Invalid { message: "'{heading.id}' is already defined at {first.file}:{first.line}" }
   }
 
-  @section = Section(place, heading.title, is_procedure, @all_models)
+  @section = Section(kind, place, heading.title, @all_models)
   @section_id = heading.id
 }
 
@@ -117,7 +118,11 @@ fn Parser.end_section(edit self) {
   @end_block()
   section = @section.take() else return
   for place in section.unclosed_branches() { @report(place, "this @if has no @end") }
-  if @section_id.take() is some(id) { @manual.topics[id] = section.finish() }
+  id = @section_id.take() else return
+  match section.kind {
+    :topic | :procedure => @manual.topics[id] = section.into_topic()
+    :warning => @manual.warnings[id] = section.into_warning()
+  }
 }
 
 fn Parser.end_block(edit self) {

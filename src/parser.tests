@@ -55,7 +55,7 @@ test "every mistake is reported, with its line" {
       "m:5: only a @procedure has steps",
       "m:6: there's no directive @itme",
       "m:7: 'a' is already defined at m:4",
-      "m:9: @model has to come before the first topic",
+      "m:9: @model has to come before the first topic or warning",
     ]
 }
 
@@ -130,4 +130,13 @@ test "mistakes in conditions and parents are reported once each" {
 test "a link may run over lines, and a bad one is reported at its block's first line" {
   expect mistakes_in("@topic a: A\n[[a|over\nlines]]\n\nSee\n[[a\n@item Next.")
     == ["m:5: a link has no closing ]]"]
+}
+
+test "a warning has only text and conditions, and an id of its own" {
+  expect mistakes_in("@warning w: W\n@requires w\n@step Go.\n@topic w: T\n@requires") == [
+    "m:2: a warning can't have @requires",
+    "m:3: a warning can't have @step",
+    "m:4: 'w' is already defined at m:1",
+    "m:5: expected an id",
+  ]
 }

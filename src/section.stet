@@ -1,10 +1,13 @@
-// Reads the lines of one topic, and keeps track of which models each is for.
+// Reads the lines of one topic or warning, and keeps track of which models each is for.
 import ./help_file { Block, BlockKind }
-import ./manual { Conditional, Manual, Mistake, Models, Place, Topic }
+import ./manual { Conditional, Manual, Mistake, Models, Place, Topic, Warning }
 import ./syntax { Condition, Invalid }
 
+pub type Kind = topic | procedure | warning
+
 pub type Section {
-  topic: Topic,
+  pub readonly kind: Kind,
+  topic: Topic,  // A warning is read as a topic with fewer parts.
   all_models: Models,
   condition: Condition? = none,  // From the @for line.
   branches: List<Branch> = [],   // The @if lines that are open, outermost first.
@@ -17,8 +20,9 @@ type OpenBlock { place: Place, kind: BlockKind, text: Text }
 // `otherwise` is what an @else would select, and is none once that has been read.
 type Branch { place: Place, models: Models, otherwise: Models? }
 
-pub fn Section.new(place: Place, title: Str, is_procedure: Bool, all_models: Models) -> Section {
-  Section { topic: Topic { place, title, is_procedure, models: all_models }, all_models }
+pub fn Section.new(kind: Kind, place: Place, title: Str, all_models: Models) -> Section {
+  is_procedure = kind is :procedure
+  Section { kind, topic: Topic { place, title, is_procedure, models: all_models }, all_models }
 }
 
 // `earlier` is the manual as far as this topic.
@@ -27,12 +31,17 @@ pub fn Section.read_directive(edit self, name: Str, argument: Str, place: Place,
     fail Invalid { message: "@{name} is about the whole topic, so it can't be inside an @if" }
   }
 
+  if @kind is :warning and name is not "for" | "if" | "else" | "end" | "item" {
+    fail Invalid { message: "a warning can't have @{name}" }
+  }
+
   match name {
     "for" => @set_condition(argument)
     "under" => @set_parent(argument, earlier)
     "if" => @begin_branch(argument, place)
     "else" => @switch_branch(argument)
     "end" => @end_branch(argument)
+    "requires" => @topic.required_warnings.append(@each_id(argument, place))
     "item" => @begin_block(:item, syntax.read_words(argument), place)
     "step" if @topic.is_procedure => @begin_block(:step, syntax.read_words(argument), place)
     "step" => fail Invalid { message: "only a @procedure has steps" }
@@ -63,7 +72,7 @@ pub fn Section.unclosed_branches(self) -> List<Place> { @branches.map(branch => 
 
 // A topic is for the same models as its parent, unless it names its own. If it names one that its
 // parent lacks, the compiler reports that, and the topic isn't quietly dropped.
-pub fn Section.finish(take self) -> Topic {
+pub fn Section.into_topic(take self) -> Topic {
   models = match @condition {
     none => @topic.models
     some(condition) if condition.is_negated => Frozen.of(condition.select(@topic.models.value))
@@ -71,6 +80,11 @@ pub fn Section.finish(take self) -> Topic {
   }
 
   Topic { ..@topic, models }
+}
+
+pub fn Section.into_warning(take self) -> Warning {
+  topic = @into_topic()
+  Warning { place: topic.place, title: topic.title, models: topic.models, blocks: topic.blocks }
 }
 
 fn Section.set_condition(edit self, argument: Str) {
@@ -91,6 +105,10 @@ fn Section.current_models(self) -> Models { @branches.last()?.models else @all_m
 
 fn Section.conditional<T>(self, take value: T, place: Place) -> Conditional<T> {
   Conditional { place, models: @current_models(), value }
+}
+
+fn Section.each_id(self, argument: Str, place: Place) -> List<Conditional<Text>> {
+  syntax.read_ids(argument).map(id => @conditional(id, place))
 }
 
 fn Section.begin_branch(edit self, argument: Str, place: Place) {

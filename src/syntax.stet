@@ -34,6 +34,11 @@ pub fn read_id(word: Str) -> Text {
   word
 }
 
+pub fn read_ids(argument: Str) -> List<Text> {
+  if argument.is_empty() { fail Invalid { message: "expected an id" } }
+  argument.words().map(word => read_id(word))
+}
+
 pub data Heading { id: Text, title: Text }
 
 // Reads "descale: Descaling the boiler".
