@@ -1,6 +1,7 @@
 // Compiles the manual into one model's help file.
 import ./help_file { Block, HelpFile, Notice, Page }
-import ./manual { Conditional, Manual, Mistake, Topic }
+import ./keywords
+import ./manual { Conditional, Manual, Mistake, Topic, selected }
 
 pub data Refused { mistakes: List<Mistake> }
 
@@ -28,6 +29,7 @@ pub fn compile(source: Manual, model: Str) -> HelpFile {
     model_name: source.models[model],
     topics,
     warnings,
+    index: keywords.index(source, model),
   }
 }
 
@@ -212,8 +214,4 @@ fn page_of(topic: Topic, model: Str) -> Page {
     warnings: Set.of(selected(topic.required_warnings, model)).keys(),
     blocks: selected(topic.blocks, model),
   }
-}
-
-fn selected<T: Copy>(parts: [Conditional<T>], model: Str) -> List<T> {
-  parts.filter(part => part.models.has(model)).map(part => part.value)
 }

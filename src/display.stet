@@ -1,7 +1,7 @@
 // Lays out the parts of a help file as lines for a terminal.
 import unicode
 import unicode/wrapping
-import ./help_file { Block, HelpFile, Notice, Page, Span }
+import ./help_file { Block, HelpFile, IndexEntry, Notice, Page, Span }
 
 const page_width = 80
 const warning_margin = "! "
@@ -84,6 +84,10 @@ pub fn contents(file: HelpFile) -> List<Text> {
   }
 
   lines
+}
+
+pub fn index(file: HelpFile, entries: [IndexEntry]) -> List<Text> {
+  entries.flat_map(entry => [entry.term] + entry.topics.map(id => "  {reference(file, id)}"))
 }
 
 // The id in brackets is what a reader gives to the show command.

@@ -10,6 +10,7 @@ pub data HelpFile {
   // The contents tree is these topics' parents, with siblings in this order.
   topics: Map<Text, Page>,
   warnings: Map<Text, Notice>,
+  index: List<IndexEntry>,
 }
 
 pub HelpFile is Bytes { is_saved = true }
@@ -26,6 +27,8 @@ pub data Page {
 // A shared warning as one model has it.
 pub data Notice { title: Text, blocks: List<Block> }
 
+pub data IndexEntry { term: Text, topics: List<Text> }
+
 pub data Block { kind: BlockKind, spans: List<Span> }
 pub type BlockKind = paragraph | step | item
 
@@ -38,6 +41,7 @@ pub fn HelpFile.is_complete(self) -> Bool {
     and @warnings.all(
       (_, notice) => not notice.blocks.is_empty() and @has_linked_topics(notice.blocks)
     )
+    and @index.all(entry => entry.topics.all(id => @topics.has(id)))
 }
 
 fn HelpFile.has_all_for(self, page: Page) -> Bool {

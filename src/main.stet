@@ -5,14 +5,16 @@ import io
 import printf
 import ./display
 import ./edition { Rejected }
+import ./keywords
 import ./parser { Source, Unreadable }
 import ./storage { Unusable }
 
 // Compiles a manual into a help file for each machine model.
 type Command =
-  | build(sources: Sources, Build)     // compile the manual's source files, in the order given
-  | show(file: cli.File, topic: Text)  // display a topic
-  | contents(file: cli.File)           // display the contents tree
+  | build(sources: Sources, Build)      // compile the manual's source files, in the order given
+  | show(file: cli.File, topic: Text)   // display a topic
+  | contents(file: cli.File)            // display the contents tree
+  | index(file: cli.File, word: Text?)  // display the keyword index, or the terms with WORD in them
 
 type Sources = List<cli.File> where it.size > 0
 
@@ -44,6 +46,7 @@ fn run(command: Command) {
     :build(sources, options) => build(sources, options)
     :show(file, topic) => show(file.path(), topic)
     :contents(file) => print(display.contents(storage.read_help_file(file.path())))
+    :index(file, word) => index(file.path(), word)
   }
 }
 
@@ -71,6 +74,14 @@ fn show(path: Path, topic: Str) {
   file = storage.read_help_file(path)
   if not file.topics.has(topic) { fail NotFound { what: "topic '{topic}'" } }
   print(display.topic(file, topic))
+}
+
+fn index(path: Path, word: Text?) {
+  file = storage.read_help_file(path)
+  wanted = word else return print(display.index(file, file.index))
+  entries = keywords.search(file.index, wanted)
+  if entries.is_empty() { fail NotFound { what: "index term with '{wanted}' in it" } }
+  print(display.index(file, entries))
 }
 
 // A help file may come from anywhere, so its text mustn't be able to control the terminal.

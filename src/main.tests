@@ -10,7 +10,10 @@ const header = "@manual Coffee\n@edition 1\n@model solo: Solo\n@model duo: Duo\n
 
 const topics = """
   @topic care: Care
+  @index cleaning
   @topic wand: Steam wand
+  @index milk
+  @index cleaning
   @under care
   @for duo
   """
@@ -105,5 +108,18 @@ test "a forged file can't control the terminal" with scenarios {
   with_tool(() => {
     write_file("forged", help_file.encode(file))
     expect run_command("show forged a").stdout.starts_with("\u{fffd}[2J\n")
+  })
+}
+
+test "index displays every term, or those that match" with scenarios {
+  with_tool(() => {
+    expect run_command("build header topics --out v1").exit_code == 0
+    expect run_command("index v1/duo.hlp").stdout
+      == "cleaning\n  Care [care]\n  Steam wand [wand]\nmilk\n  Steam wand [wand]\n"
+    expect run_command("index v1/duo.hlp Mil").stdout == "milk\n  Steam wand [wand]\n"
+    expect run_command("index v1/solo.hlp milk") == CommandResult {
+      exit_code: 1,
+      stderr: "helpc: this file has no index term with 'milk' in it\n",
+    }
   })
 }

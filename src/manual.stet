@@ -18,6 +18,7 @@ pub data Topic {
   is_procedure: Bool,
   models: Models,
   parent: Text? = none,
+  index_terms: List<Conditional<Text>> = [],
   required_warnings: List<Conditional<Text>> = [],
   blocks: List<Conditional<Block>> = [],
 }
@@ -26,6 +27,11 @@ pub data Warning { place: Place, title: Text, models: Models, blocks: List<Condi
 
 // A part of a topic or a warning, with the models that the @if lines around it let through.
 pub data Conditional<T> { place: Place, models: Models, value: T }
+
+// Returns the parts that apply to the model.
+pub fn selected<T: Copy>(parts: [Conditional<T>], model: Str) -> List<T> {
+  parts.filter(part => part.models.has(model)).map(part => part.value)
+}
 
 pub fn Manual.includes(self, topic_id: Str, model: Str) -> Bool {
   @topics.get(topic_id) is some(topic) and topic.models.has(model)

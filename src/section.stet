@@ -41,6 +41,7 @@ pub fn Section.read_directive(edit self, name: Str, argument: Str, place: Place,
     "if" => @begin_branch(argument, place)
     "else" => @switch_branch(argument)
     "end" => @end_branch(argument)
+    "index" => @topic.index_terms.push(@conditional(syntax.read_words(argument), place))
     "requires" => @topic.required_warnings.append(@each_id(argument, place))
     "item" => @begin_block(:item, syntax.read_words(argument), place)
     "step" if @topic.is_procedure => @begin_block(:step, syntax.read_words(argument), place)

@@ -1,0 +1,35 @@
+import ./samples { manual_of }
+
+const topics = """
+  @topic a: A
+  @index Water
+  @index water
+  @index Écran
+  @if duo
+  @index boiler
+  @end
+  @topic b: B
+  @index WATER
+  @index filter
+  @topic c: C
+  @for duo
+  @index water
+  @index steam
+  """
+
+fn listed(entries: [IndexEntry]) -> List<Text> {
+  entries.map(entry => "{entry.term}: {entry.topics.join(" ")}")
+}
+
+test "the index is sorted and merged, and has only the model's terms and topics" {
+  expect listed(index(manual_of(topics), "solo")) == ["Écran: a", "filter: b", "Water: a b"]
+  expect listed(index(manual_of(topics), "duo"))
+    == ["boiler: a", "Écran: a", "filter: b", "steam: c", "Water: a b c"]
+}
+
+test "a search ignores case and accents" {
+  entries = index(manual_of(topics), "solo")
+  expect listed(search(entries, "TER")) == ["filter: b", "Water: a b"]
+  expect listed(search(entries, "ecr")) == ["Écran: a"]
+  expect search(entries, "") == entries
+}
