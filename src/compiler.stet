@@ -1,4 +1,5 @@
 // Compiles the manual into one model's help file.
+import ./buttons
 import ./help_file { Block, HelpFile, Notice, Page }
 import ./keywords
 import ./manual { Conditional, Manual, Mistake, Topic, selected }
@@ -16,11 +17,13 @@ pub fn compile(source: Manual, model: Str) -> HelpFile {
   }
 
   claim if succeeds { result.is_complete() }
+  claim if succeeds { buttons.has_declared(result.buttons, source, model) }
   claim if succeeds { has_required_warnings(result, source, model) }
 
   var mistakes = List<Mistake>()
   topics = pages(source, model, edit mistakes)
   warnings = notices(required_by(topics), source, model, edit mistakes)
+  button_table = buttons.declared(source, model, edit mistakes)
   if not mistakes.is_empty() { fail Refused { mistakes } }
   HelpFile {
     manual: source.title,
@@ -30,6 +33,7 @@ pub fn compile(source: Manual, model: Str) -> HelpFile {
     topics,
     warnings,
     index: keywords.index(source, model),
+    buttons: button_table,
   }
 }
 

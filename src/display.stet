@@ -90,5 +90,11 @@ pub fn index(file: HelpFile, entries: [IndexEntry]) -> List<Text> {
   entries.flat_map(entry => [entry.term] + entry.topics.map(id => "  {reference(file, id)}"))
 }
 
+pub fn buttons(file: HelpFile) -> List<Text> {
+  entries = file.buttons.entry_list().sorted_by(entry => entry.key)
+  digits = "{entries.last()?.key else 0}".size
+  entries.map(entry => "{"{entry.key}".pad_start(digits)}  {reference(file, entry.value.topic)}")
+}
+
 // The id in brackets is what a reader gives to the show command.
 fn reference(file: HelpFile, id: Str) -> Text { "{file.topics[id].title} [{id}]" }

@@ -80,3 +80,8 @@ test "warnings come before all of a procedure's text, wherever they were require
      1. Lift.
     """
 }
+
+test "buttons are listed in the order of their numbers" {
+  expect buttons(file_of("@topic a: A\n@button 100\n@button 9")) == ["  9  A [a]", "100  A [a]"]
+  expect buttons(file_of("")) == []
+}

@@ -11,6 +11,7 @@ pub data HelpFile {
   topics: Map<Text, Page>,
   warnings: Map<Text, Notice>,
   index: List<IndexEntry>,
+  buttons: Map<ButtonNumber, Button>,
 }
 
 pub HelpFile is Bytes { is_saved = true }
@@ -29,6 +30,9 @@ pub data Notice { title: Text, blocks: List<Block> }
 
 pub data IndexEntry { term: Text, topics: List<Text> }
 
+pub type ButtonNumber = u32
+pub data Button { topic: Text }
+
 pub data Block { kind: BlockKind, spans: List<Span> }
 pub type BlockKind = paragraph | step | item
 
@@ -42,6 +46,7 @@ pub fn HelpFile.is_complete(self) -> Bool {
       (_, notice) => not notice.blocks.is_empty() and @has_linked_topics(notice.blocks)
     )
     and @index.all(entry => entry.topics.all(id => @topics.has(id)))
+    and @buttons.all((_, button) => @topics.has(button.topic))
 }
 
 fn HelpFile.has_all_for(self, page: Page) -> Bool {

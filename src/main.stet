@@ -5,16 +5,19 @@ import io
 import printf
 import ./display
 import ./edition { Rejected }
+import ./help_file { ButtonNumber }
 import ./keywords
 import ./parser { Source, Unreadable }
 import ./storage { Unusable }
 
 // Compiles a manual into a help file for each machine model.
 type Command =
-  | build(sources: Sources, Build)      // compile the manual's source files, in the order given
-  | show(file: cli.File, topic: Text)   // display a topic
-  | contents(file: cli.File)            // display the contents tree
+  | build(sources: Sources, Build)  // compile the manual's source files, in the order given
+  | show(file: cli.File, topic: Text)  // display a topic
+  | press(file: cli.File, button: ButtonNumber)  // display what a help button opens
+  | contents(file: cli.File)  // display the contents tree
   | index(file: cli.File, word: Text?)  // display the keyword index, or the terms with WORD in them
+  | buttons(file: cli.File)  // display the table of button numbers
 
 type Sources = List<cli.File> where it.size > 0
 
@@ -45,8 +48,10 @@ fn run(command: Command) {
   match command {
     :build(sources, options) => build(sources, options)
     :show(file, topic) => show(file.path(), topic)
+    :press(file, number) => press(file.path(), number)
     :contents(file) => print(display.contents(storage.read_help_file(file.path())))
     :index(file, word) => index(file.path(), word)
+    :buttons(file) => print(display.buttons(storage.read_help_file(file.path())))
   }
 }
 
@@ -60,9 +65,9 @@ fn build(sources: Sources, options: Build) {
   if options.out is some(out) { storage.save_edition(out.path(), files) }
 
   for file in files {
-    Console.print(
-      "{storage.file_name(file.model)}: {file.topics.size.with_noun("topic", "topics")}"
-    )
+    topics = file.topics.size.with_noun("topic", "topics")
+    buttons = file.buttons.size.with_noun("button", "buttons")
+    Console.print("{storage.file_name(file.model)}: {topics}, {buttons}")
   }
 
   if options.out is none {
@@ -74,6 +79,12 @@ fn show(path: Path, topic: Str) {
   file = storage.read_help_file(path)
   if not file.topics.has(topic) { fail NotFound { what: "topic '{topic}'" } }
   print(display.topic(file, topic))
+}
+
+fn press(path: Path, number: ButtonNumber) {
+  file = storage.read_help_file(path)
+  button = file.buttons.get(number) else fail NotFound { what: "button {number}" }
+  print(display.topic(file, button.topic))
 }
 
 fn index(path: Path, word: Text?) {

@@ -3,15 +3,16 @@ import server/scenarios {
   CommandResult, check_all_or_nothing, check_concurrent, read_file_bytes, run_command,
   start_command, write_file,
 }
-import ./help_file
 import ./samples
 
 const header = "@manual Coffee\n@edition 1\n@model solo: Solo\n@model duo: Duo\n"
 
 const topics = """
   @topic care: Care
+  @button 10
   @index cleaning
   @topic wand: Steam wand
+  @button 20
   @index milk
   @index cleaning
   @under care
@@ -25,7 +26,7 @@ fn with_tool(scene: fn()) {
 test "build writes a file for each model" with scenarios {
   with_tool(() => {
     expect run_command("build header topics --out v1")
-      == CommandResult { stdout: "solo.hlp: 1 topic\nduo.hlp: 2 topics\n" }
+      == CommandResult { stdout: "solo.hlp: 1 topic, 1 button\nduo.hlp: 2 topics, 2 buttons\n" }
     expect read_file_bytes("v1/duo.hlp") is some(stored) and stored.starts_with("EQHF")
   })
 }
@@ -33,7 +34,7 @@ test "build writes a file for each model" with scenarios {
 test "without --out, build only checks" with scenarios {
   with_tool(() => {
     expect run_command("build header topics").stdout
-      == "solo.hlp: 1 topic\nduo.hlp: 2 topics\nNothing was written, since there's no --out.\n"
+      == "solo.hlp: 1 topic, 1 button\nduo.hlp: 2 topics, 2 buttons\nNothing was written, since there's no --out.\n"
   })
 }
 
@@ -121,5 +122,16 @@ test "index displays every term, or those that match" with scenarios {
       exit_code: 1,
       stderr: "helpc: this file has no index term with 'milk' in it\n",
     }
+  })
+}
+
+test "press displays the topic that a button opens" with scenarios {
+  with_tool(() => {
+    expect run_command("build header topics --out v1").exit_code == 0
+    expect run_command("buttons v1/duo.hlp").stdout == "10  Care [care]\n20  Steam wand [wand]\n"
+    expect run_command("press v1/duo.hlp 20") == run_command("show v1/duo.hlp wand")
+    expect run_command("press v1/solo.hlp 20")
+      == CommandResult { exit_code: 1, stderr: "helpc: this file has no button 20\n" }
+    expect run_command("press v1/solo.hlp 4294967296").exit_code == 2
   })
 }

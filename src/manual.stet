@@ -1,5 +1,5 @@
 // The manual as the writers wrote it, for all models at once.
-import ./help_file { Block }
+import ./help_file { Block, ButtonNumber }
 
 pub data Manual {
   title: Text,
@@ -18,10 +18,13 @@ pub data Topic {
   is_procedure: Bool,
   models: Models,
   parent: Text? = none,
+  buttons: List<Conditional<ButtonLine>> = [],
   index_terms: List<Conditional<Text>> = [],
   required_warnings: List<Conditional<Text>> = [],
   blocks: List<Conditional<Block>> = [],
 }
+
+pub data ButtonLine { number: ButtonNumber }
 
 pub data Warning { place: Place, title: Text, models: Models, blocks: List<Conditional<Block>> }
 

@@ -1,5 +1,6 @@
-// The small pieces of the manual's notation: lines, ids, headings, conditions and links.
-import ./help_file { Span }
+// The small pieces of the manual's notation: lines, ids, headings, buttons, conditions and links.
+import ./help_file { ButtonNumber, Span }
+import ./manual { ButtonLine }
 
 // Why a piece of source can't be read. The parser adds where it was.
 pub data Invalid { message: Text }
@@ -59,6 +60,15 @@ pub fn read_words(argument: Str) -> Text {
 
   argument
 }
+
+pub fn read_button(argument: Str) -> ButtonLine {
+  number = read_button_number(argument)
+    else fail Invalid { message: "expected a button number from 0 to {ButtonNumber.max_value()}" }
+
+  ButtonLine { number }
+}
+
+fn read_button_number(word: Str) -> ButtonNumber? { ButtonNumber.of(try word.to_u64()) }
 
 pub data Condition { is_negated: Bool, named: Set<Text> }
 

@@ -39,3 +39,10 @@ test "a backslash escapes only what would otherwise be special" {
 test "a malformed link is refused" {
   expect read_spans(each("[[a", "[[]]", "[[a b]]", "[[a| ]]", "[[a|x] [[b]]")) fails Invalid { .. }
 }
+
+test "a button number fits in 32 bits" {
+  expect read_button("0").number == 0 and read_button("4294967295").number == 4_294_967_295
+  expect read_button(
+    each("", "-1", "4294967296", "99999999999999999999", "1 2", "0x10")
+  ) fails Invalid { .. }
+}

@@ -1,0 +1,69 @@
+// Builds the table of button numbers.
+import ./help_file { Button, ButtonNumber }
+import ./manual { Manual, Mistake, Topic }
+
+pub type Table = Map<ButtonNumber, Button>
+
+// Returns the buttons that the model's topics list. Two topics may list the same number, as long as
+// no model has both.
+pub fn declared(source: Manual, model: Str, edit mistakes: List<Mistake>) -> Table {
+  claim opens_included(result, source, model)
+  claim if mistakes.is_empty() {
+    (old mistakes).is_empty() and has_declared(result, source, model)
+  }
+
+  var buttons = Table()
+  for id, topic in source.topics {
+    invariant opens_included(buttons, source, model)
+    invariant if mistakes.is_empty() {
+      (old mistakes).is_empty() and every done, earlier in source.topics {
+        _rest.has(done) or not earlier.models.has(model) or has_own(buttons, done, earlier, model)
+      }
+    }
+
+    if topic.models.has(model) { add_own(edit buttons, id, topic, model, edit mistakes) }
+  }
+
+  buttons
+}
+
+fn add_own(edit buttons: Table, id: Str, topic: Topic, model: Str, edit mistakes: List<Mistake>) {
+  claim every number, button in old buttons { buttons.get(number) == button }
+  claim every number, button in buttons {
+    button.topic == id or (old buttons).get(number) == button
+  }
+
+  claim if mistakes.is_empty() {
+    (old mistakes).is_empty() and has_own(buttons, id, topic, model)
+  }
+
+  for line in topic.buttons {
+    if not line.models.has(model) { continue }
+    number = line.value.number
+    if buttons.get(number) is some(taken) {
+      message = "button {number} already opens '{taken.topic}'"
+      mistakes.push(Mistake { place: line.place, message })
+    } else {
+      buttons[number] = Button { topic: id }
+    }
+  }
+}
+
+pub spec fn opens_included(buttons: Table, source: Manual, model: Str) -> Bool {
+  every _, button in buttons { source.includes(button.topic, model) }
+}
+
+// Each @button line for the model opens the topic that it's in.
+pub spec fn has_declared(buttons: Table, source: Manual, model: Str) -> Bool {
+  every id, topic in source.topics {
+    if topic.models.has(model) { has_own(buttons, id, topic, model) }
+  }
+}
+
+spec fn has_own(buttons: Table, id: Str, topic: Topic, model: Str) -> Bool {
+  every line in topic.buttons {
+    if line.models.has(model) {
+      buttons.get(line.value.number) is some(button) and button.topic == id
+    }
+  }
+}
