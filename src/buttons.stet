@@ -44,7 +44,7 @@ fn add_own(edit buttons: Table, id: Str, topic: Topic, model: Str, edit mistakes
       message = "button {number} already opens '{taken.topic}'"
       mistakes.push(Mistake { place: line.place, message })
     } else {
-      buttons[number] = Button { topic: id }
+      buttons[number] = Button { topic: id, replaces: line.value.replaces }
     }
   }
 }

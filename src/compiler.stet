@@ -3,6 +3,7 @@ import ./buttons
 import ./help_file { Block, HelpFile, Notice, Page }
 import ./keywords
 import ./manual { Conditional, Manual, Mistake, Topic, selected }
+import ./replacements
 
 pub data Refused { mistakes: List<Mistake> }
 
@@ -23,6 +24,7 @@ pub fn compile(source: Manual, model: Str) -> HelpFile {
   var mistakes = List<Mistake>()
   topics = pages(source, model, edit mistakes)
   warnings = notices(required_by(topics), source, model, edit mistakes)
+  stand_ins = replacements.declared(source, model, edit mistakes)
   button_table = buttons.declared(source, model, edit mistakes)
   if not mistakes.is_empty() { fail Refused { mistakes } }
   HelpFile {
@@ -34,6 +36,7 @@ pub fn compile(source: Manual, model: Str) -> HelpFile {
     warnings,
     index: keywords.index(source, model),
     buttons: button_table,
+    replacements: stand_ins,
   }
 }
 

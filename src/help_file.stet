@@ -12,6 +12,8 @@ pub data HelpFile {
   warnings: Map<Text, Notice>,
   index: List<IndexEntry>,
   buttons: Map<ButtonNumber, Button>,
+  // For a topic that isn't in this file, the one that was declared to take its place.
+  replacements: Map<Text, Text>,
 }
 
 pub HelpFile is Bytes { is_saved = true }
@@ -31,7 +33,9 @@ pub data Notice { title: Text, blocks: List<Block> }
 pub data IndexEntry { term: Text, topics: List<Text> }
 
 pub type ButtonNumber = u32
-pub data Button { topic: Text }
+
+// `replaces` has the topics that this button was declared to have moved from, in any edition.
+pub data Button { topic: Text, replaces: List<Text> = [] }
 
 pub data Block { kind: BlockKind, spans: List<Span> }
 pub type BlockKind = paragraph | step | item
@@ -47,6 +51,7 @@ pub fn HelpFile.is_complete(self) -> Bool {
     )
     and @index.all(entry => entry.topics.all(id => @topics.has(id)))
     and @buttons.all((_, button) => @topics.has(button.topic))
+    and @replacements.all((gone, topic) => not @topics.has(gone) and @topics.has(topic))
 }
 
 fn HelpFile.has_all_for(self, page: Page) -> Bool {

@@ -34,13 +34,14 @@ test "other files and other versions are told apart from damage" {
 
 test "a file that refers to what it doesn't have is refused, even with the right checksum" {
   var file = sample()
-  match each(0..7) {
+  match each(0..8) {
     0 => file.topics["a"].parent = "gone"
     1 => file.warnings.clear()
     2 => file.warnings["w"].blocks.clear()
     3 => file.warnings["w"].blocks[0].spans.push(:link("gone", none))
     4 => file.index.push(IndexEntry { term: "x", topics: ["gone"] })
     5 => file.buttons[1] = Button { topic: "gone" }
+    6 => file.replacements["old"] = "gone"
     else => file.topics["a"].blocks[0].spans.push(:link("gone", none))
   }
 

@@ -77,6 +77,10 @@ fn build(sources: Sources, options: Build) {
 
 fn show(path: Path, topic: Str) {
   file = storage.read_help_file(path)
+  if file.replacements.get(topic) is some(replacement) {
+    fail NotFound { what: "topic '{topic}', which is replaced by '{replacement}'" }
+  }
+
   if not file.topics.has(topic) { fail NotFound { what: "topic '{topic}'" } }
   print(display.topic(file, topic))
 }

@@ -135,3 +135,14 @@ test "press displays the topic that a button opens" with scenarios {
     expect run_command("press v1/solo.hlp 4294967296").exit_code == 2
   })
 }
+
+test "show names the replacement of a topic that's gone" with scenarios {
+  with_tool(() => {
+    write_file("more", "@topic jug: Milk jug\n@replaces wand")
+    expect run_command("build header topics more --out v1").exit_code == 0
+    expect run_command("show v1/solo.hlp wand") == CommandResult {
+      exit_code: 1,
+      stderr: "helpc: this file has no topic 'wand', which is replaced by 'jug'\n",
+    }
+  })
+}

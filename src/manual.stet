@@ -19,12 +19,13 @@ pub data Topic {
   models: Models,
   parent: Text? = none,
   buttons: List<Conditional<ButtonLine>> = [],
+  replaces: List<Conditional<Text>> = [],
   index_terms: List<Conditional<Text>> = [],
   required_warnings: List<Conditional<Text>> = [],
   blocks: List<Conditional<Block>> = [],
 }
 
-pub data ButtonLine { number: ButtonNumber }
+pub data ButtonLine { number: ButtonNumber, replaces: List<Text> }
 
 pub data Warning { place: Place, title: Text, models: Models, blocks: List<Conditional<Block>> }
 

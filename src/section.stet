@@ -42,6 +42,7 @@ pub fn Section.read_directive(edit self, name: Str, argument: Str, place: Place,
     "else" => @switch_branch(argument)
     "end" => @end_branch(argument)
     "button" => @topic.buttons.push(@conditional(syntax.read_button(argument), place))
+    "replaces" => @topic.replaces.append(@each_id(argument, place))
     "index" => @topic.index_terms.push(@conditional(syntax.read_words(argument), place))
     "requires" => @topic.required_warnings.append(@each_id(argument, place))
     "item" => @begin_block(:item, syntax.read_words(argument), place)

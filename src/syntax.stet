@@ -61,11 +61,16 @@ pub fn read_words(argument: Str) -> Text {
   argument
 }
 
+// Reads "120" or "120 replaces descale".
 pub fn read_button(argument: Str) -> ButtonLine {
-  number = read_button_number(argument)
+  (word, rest) = argument.cut(' ')
+  number = read_button_number(word)
     else fail Invalid { message: "expected a button number from 0 to {ButtonNumber.max_value()}" }
 
-  ButtonLine { number }
+  clause = rest else return ButtonLine { number, replaces: [] }
+  ids = clause.strip_prefix("replaces ")
+    else fail Invalid { message: "expected only 'replaces' and some ids after the number" }
+  ButtonLine { number, replaces: read_ids(ids) }
 }
 
 fn read_button_number(word: Str) -> ButtonNumber? { ButtonNumber.of(try word.to_u64()) }

@@ -46,3 +46,8 @@ test "a button number fits in 32 bits" {
     each("", "-1", "4294967296", "99999999999999999999", "1 2", "0x10")
   ) fails Invalid { .. }
 }
+
+test "a button may say which topics it was taken from" {
+  expect read_button("7 replaces a b") == ButtonLine { number: 7, replaces: ["a", "b"] }
+  expect read_button(each("7 replaces", "7 from a", "7 replaces A")) fails Invalid { .. }
+}
