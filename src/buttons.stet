@@ -7,14 +7,14 @@ pub type Table = Map<ButtonNumber, Button>
 // Returns the buttons that the model's topics list. Two topics may list the same number, as long as
 // no model has both.
 pub fn declared(source: Manual, model: Str, edit mistakes: List<Mistake>) -> Table {
-  claim opens_included(result, source, model)
+  claim opens_included(result, source, model) and moves_are_declared(result, source, model)
   claim if mistakes.is_empty() {
     (old mistakes).is_empty() and has_declared(result, source, model)
   }
 
   var buttons = Table()
   for id, topic in source.topics {
-    invariant opens_included(buttons, source, model)
+    invariant opens_included(buttons, source, model) and moves_are_declared(buttons, source, model)
     invariant if mistakes.is_empty() {
       (old mistakes).is_empty() and every done, earlier in source.topics {
         _rest.has(done) or not earlier.models.has(model) or has_own(buttons, done, earlier, model)
@@ -30,7 +30,9 @@ pub fn declared(source: Manual, model: Str, edit mistakes: List<Mistake>) -> Tab
 fn add_own(edit buttons: Table, id: Str, topic: Topic, model: Str, edit mistakes: List<Mistake>) {
   claim every number, button in old buttons { buttons.get(number) == button }
   claim every number, button in buttons {
-    button.topic == id or (old buttons).get(number) == button
+    (old buttons).get(number) == button
+      or (button.topic == id
+        and every was in button.replaces { says_moved(topic, number, was, model) })
   }
 
   claim if mistakes.is_empty() {
@@ -65,5 +67,30 @@ spec fn has_own(buttons: Table, id: Str, topic: Topic, model: Str) -> Bool {
     if line.models.has(model) {
       buttons.get(line.value.number) is some(button) and button.topic == id
     }
+  }
+}
+
+pub spec fn moves_are_declared(buttons: Table, source: Manual, model: Str) -> Bool {
+  every number, button in buttons {
+    every was in button.replaces { is_declared_move(number, was, button.topic, source, model) }
+  }
+}
+
+// The topic `id` has the line "@button NUMBER replaces WAS" for this model.
+pub spec fn is_declared_move(
+  number: ButtonNumber,
+  was: Str,
+  id: Str,
+  source: Manual,
+  model: Str,
+) -> Bool {
+  source.topics.get(id) is some(topic)
+    and topic.models.has(model)
+    and says_moved(topic, number, was, model)
+}
+
+spec fn says_moved(topic: Topic, number: ButtonNumber, was: Str, model: Str) -> Bool {
+  any line in topic.buttons {
+    line.models.has(model) and line.value.number == number and line.value.replaces.has(was)
   }
 }

@@ -4,10 +4,12 @@ import ./help_file { Block, HelpFile, Notice, Page }
 import ./keywords
 import ./manual { Conditional, Manual, Mistake, Topic, selected }
 import ./replacements
+import ./stability
 
 pub data Refused { mistakes: List<Mistake> }
 
-pub fn compile(source: Manual, model: Str) -> HelpFile {
+// `shipped` is the button table of the model's last edition, and is empty for its first.
+pub fn compile(source: Manual, model: Str, shipped: buttons.Table) -> HelpFile {
   require source.models.has(model)
 
   // The file has the topics that apply to its model, and no others.
@@ -20,12 +22,18 @@ pub fn compile(source: Manual, model: Str) -> HelpFile {
   claim if succeeds { result.is_complete() }
   claim if succeeds { buttons.has_declared(result.buttons, source, model) }
   claim if succeeds { has_required_warnings(result, source, model) }
+  claim if succeeds {
+    every number, was in shipped {
+      stability.is_kept(result.buttons, number, was, source, model)
+    }
+  }
 
   var mistakes = List<Mistake>()
   topics = pages(source, model, edit mistakes)
   warnings = notices(required_by(topics), source, model, edit mistakes)
   stand_ins = replacements.declared(source, model, edit mistakes)
-  button_table = buttons.declared(source, model, edit mistakes)
+  listed = buttons.declared(source, model, edit mistakes)
+  button_table = stability.carry_forward(shipped, listed, stand_ins, source, model, edit mistakes)
   if not mistakes.is_empty() { fail Refused { mistakes } }
   HelpFile {
     manual: source.title,

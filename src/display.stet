@@ -93,7 +93,16 @@ pub fn index(file: HelpFile, entries: [IndexEntry]) -> List<Text> {
 pub fn buttons(file: HelpFile) -> List<Text> {
   entries = file.buttons.entry_list().sorted_by(entry => entry.key)
   digits = "{entries.last()?.key else 0}".size
-  entries.map(entry => "{"{entry.key}".pad_start(digits)}  {reference(file, entry.value.topic)}")
+  entries.map(entry => {
+    button = entry.value
+    history = if button.replaces.is_empty() {
+      ""
+    } else {
+      ", replaces {button.replaces.join(", ")}"
+    }
+
+    "{"{entry.key}".pad_start(digits)}  {reference(file, button.topic)}{history}"
+  })
 }
 
 // The id in brackets is what a reader gives to the show command.

@@ -8,7 +8,7 @@ pub data Rejected { reasons: List<Text> }
 pub fn compile(source: Manual) -> List<HelpFile> {
   var files = List<HelpFile>(), models_by_mistake = Map<Mistake, List<Text>>()
   for model, _ in source.models {
-    file = compiler.compile(source, model) catch Refused(refused) {
+    file = compiler.compile(source, model, Map()) catch Refused(refused) {
       for mistake in refused.mistakes {
         models_by_mistake.get_or_insert(mistake, []).push_unique(model)
       }
@@ -26,6 +26,6 @@ pub fn compile(source: Manual) -> List<HelpFile> {
 // A mistake that many models share is only reported once.
 fn describe(models_by_mistake: Map<Mistake, List<Text>>) -> List<Text> {
   var entries = models_by_mistake.entry_list()
-  entries.sort_by(entry => (entry.key.place.file[..], entry.key.place.line))
+  entries.sort_by(entry => entry.key.place.map(place => (place.file, place.line)) else ("", 0))
   entries.map(entry => "{entry.key.describe()} (for {entry.value.join(", ")})")
 }

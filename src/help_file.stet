@@ -37,6 +37,8 @@ pub type ButtonNumber = u32
 // `replaces` has the topics that this button was declared to have moved from, in any edition.
 pub data Button { topic: Text, replaces: List<Text> = [] }
 
+pub fn Button.covers(self, topic: Str) -> Bool { @topic == topic or @replaces.has(topic) }
+
 pub data Block { kind: BlockKind, spans: List<Span> }
 pub type BlockKind = paragraph | step | item
 

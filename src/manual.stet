@@ -48,7 +48,9 @@ pub fn Manual.includes_warning(self, id: Str, model: Str) -> Bool {
 // A line of the manual's source.
 pub data Place { file: Text, line: Int }
 
-// Something that the writers have to mend.
-pub data Mistake { place: Place, message: Text }
+// Something that the writers have to mend. It has no place if it's about a topic that was deleted.
+pub data Mistake { place: Place?, message: Text }
 
-pub fn Mistake.describe(self) -> Text { "{@place.file}:{@place.line}: {@message}" }
+pub fn Mistake.describe(self) -> Text {
+  if @place is some(place) { "{place.file}:{place.line}: {@message}" } else { @message }
+}

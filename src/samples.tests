@@ -12,12 +12,15 @@ pub fn manual_of(topics: Str) -> Manual {
   parser.parse([Source { name: "header", text: header }, Source { name: "m", text: topics }])
 }
 
-pub fn file_of(topics: Str, model: Str = "solo") -> HelpFile {
-  compiler.compile(manual_of(topics), model)
+pub fn file_of(topics: Str, model: Str = "solo", shipped: HelpFile? = none) -> HelpFile {
+  compiler.compile(manual_of(topics), model, shipped?.buttons else Map())
 }
 
 // Returns the reasons why the model's file can't be compiled.
-pub fn refusals(topics: Str, model: Str = "solo") -> List<Text> {
-  _ = file_of(topics, model) catch Refused(e) { return e.mistakes.map(each => each.describe()) }
+pub fn refusals(topics: Str, model: Str = "solo", shipped: HelpFile? = none) -> List<Text> {
+  _ = file_of(topics, model, shipped) catch Refused(e) {
+    return e.mistakes.map(each => each.describe())
+  }
+
   []
 }
