@@ -19,7 +19,7 @@ pub fn compile(source: Manual, model: Str, shipped: buttons.Table) -> HelpFile {
     }
   }
 
-  claim if succeeds { result.is_complete() }
+  claim if succeeds { result.model == model and result.is_complete() }
   claim if succeeds { buttons.has_declared(result.buttons, source, model) }
   claim if succeeds { has_required_warnings(result, source, model) }
   claim if succeeds {

@@ -22,11 +22,19 @@ type Command =
 type Sources = List<cli.File> where it.size > 0
 
 data Build {
-  out: cli.File?,  // the new folder to create; without it, the manual is only checked
+  out: cli.File?,          // the new folder to create; without it, the manual is only checked
+  shipped: cli.File?,      // the last edition that was shipped, whose button numbers are kept
+  new_models: List<Text>,  // a model that the shipped edition doesn't have
+  first_edition: Bool,     // nothing has been shipped yet
 }
+  where first_edition == (shipped is none), "pass either --shipped or --first-edition",
+    not first_edition or new_models.is_empty(), "--new-model goes with --shipped"
 
 Command is cli.Cli
-Build is cli.Cli { out as "-o --out FOLDER" }
+
+Build is cli.Cli {
+  out as "-o --out FOLDER", shipped as "--shipped FOLDER", new_models as "--new-model ID"
+}
 
 type NotFound { what: Text }
 
@@ -61,13 +69,25 @@ fn build(sources: Sources, options: Build) {
     text: storage.read_source(file.path()),
   }))
 
-  files = edition.compile(source)
+  var shipped = edition.Shipped()
+  if options.shipped is some(folder) {
+    shipped = storage.read_edition(folder.path())
+    edition.check_baseline(source, shipped, options.new_models)
+  }
+
+  files = edition.compile(source, shipped)
   if options.out is some(out) { storage.save_edition(out.path(), files) }
 
   for file in files {
     topics = file.topics.size.with_noun("topic", "topics")
     buttons = file.buttons.size.with_noun("button", "buttons")
     Console.print("{storage.file_name(file.model)}: {topics}, {buttons}")
+  }
+
+  for model, _ in shipped {
+    if not source.models.has(model) {
+      print(["{storage.file_name(model)}: not built, since the manual no longer has this model"])
+    }
   }
 
   if options.out is none {

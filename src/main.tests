@@ -25,7 +25,7 @@ fn with_tool(scene: fn()) {
 
 test "build writes a file for each model" with scenarios {
   with_tool(() => {
-    expect run_command("build header topics --out v1")
+    expect run_command("build --first-edition header topics --out v1")
       == CommandResult { stdout: "solo.hlp: 1 topic, 1 button\nduo.hlp: 2 topics, 2 buttons\n" }
     expect read_file_bytes("v1/duo.hlp") is some(stored) and stored.starts_with("EQHF")
   })
@@ -33,7 +33,7 @@ test "build writes a file for each model" with scenarios {
 
 test "without --out, build only checks" with scenarios {
   with_tool(() => {
-    expect run_command("build header topics").stdout
+    expect run_command("build --first-edition header topics").stdout
       == "solo.hlp: 1 topic, 1 button\nduo.hlp: 2 topics, 2 buttons\nNothing was written, since there's no --out.\n"
   })
 }
@@ -41,7 +41,7 @@ test "without --out, build only checks" with scenarios {
 test "a mistake for one model keeps every file from being written" with scenarios {
   with_tool(() => {
     write_file("more", "@topic tip: Tip\n@under wand\n@for solo duo")
-    expect run_command("build header topics more --out v1") == CommandResult {
+    expect run_command("build --first-edition header topics more --out v1") == CommandResult {
       exit_code: 1,
       stderr: "more:1: its parent 'wand' is excluded (for solo)\n",
     }
@@ -52,10 +52,10 @@ test "a mistake for one model keeps every file from being written" with scenario
 
 test "sources that can't be read or parsed are reported" with scenarios {
   with_tool(() => {
-    expect run_command("build header gone")
+    expect run_command("build --first-edition header gone")
       == CommandResult { exit_code: 2, stderr: "helpc: gone: no such file or folder\n" }
     write_file("more", "Stray.")
-    expect run_command("build header topics more")
+    expect run_command("build --first-edition header topics more")
       == CommandResult { exit_code: 1, stderr: "more:1: this text isn't in a topic\n" }
     expect run_command("build").exit_code == 2
   })
@@ -63,27 +63,31 @@ test "sources that can't be read or parsed are reported" with scenarios {
 
 test "build never touches a folder that's already there" with scenarios {
   with_tool(() => {
-    expect run_command("build header topics --out v1").exit_code == 0
+    expect run_command("build --first-edition header topics --out v1").exit_code == 0
     before = read_file_bytes("v1/duo.hlp")
-    expect run_command("build header --out v1")
+    expect run_command("build --first-edition header --out v1")
       == CommandResult { exit_code: 2, stderr: "helpc: can't create v1: it already exists\n" }
     expect read_file_bytes("v1/duo.hlp") == before
   })
 }
 
 test "whatever fails, an edition is there whole or not at all" with scenarios {
-  with_tool(() => check_all_or_nothing("build header topics --out v1"))
+  with_tool(() => check_all_or_nothing("build --first-edition header topics --out v1"))
 }
 
 test "two builds into one folder don't mix their files" with scenarios {
   with_tool(() => {
-    check_concurrent("build header topics --out v1", "build header --out v1", busy: ["in progress"])
+    check_concurrent(
+      "build --first-edition header topics --out v1",
+      "build --first-edition header --out v1",
+      busy: ["in progress"],
+    )
   })
 }
 
 test "a reader that goes away ends the tool with 141" with scenarios {
   with_tool(() => {
-    process = start_command("build header topics")
+    process = start_command("build --first-edition header topics")
     process.close_output()
     expect process.wait_for_exit(1m) == 141
   })
@@ -91,7 +95,7 @@ test "a reader that goes away ends the tool with 141" with scenarios {
 
 test "show and contents display what was built" with scenarios {
   with_tool(() => {
-    expect run_command("build header topics --out v1").exit_code == 0
+    expect run_command("build --first-edition header topics --out v1").exit_code == 0
     expect run_command("contents v1/duo.hlp").stdout
       == "Coffee, edition 1, for the Duo\n\nCare [care]\n  Steam wand [wand]\n"
     expect run_command("show v1/duo.hlp wand")
@@ -114,7 +118,7 @@ test "a forged file can't control the terminal" with scenarios {
 
 test "index displays every term, or those that match" with scenarios {
   with_tool(() => {
-    expect run_command("build header topics --out v1").exit_code == 0
+    expect run_command("build --first-edition header topics --out v1").exit_code == 0
     expect run_command("index v1/duo.hlp").stdout
       == "cleaning\n  Care [care]\n  Steam wand [wand]\nmilk\n  Steam wand [wand]\n"
     expect run_command("index v1/duo.hlp Mil").stdout == "milk\n  Steam wand [wand]\n"
@@ -127,7 +131,7 @@ test "index displays every term, or those that match" with scenarios {
 
 test "press displays the topic that a button opens" with scenarios {
   with_tool(() => {
-    expect run_command("build header topics --out v1").exit_code == 0
+    expect run_command("build --first-edition header topics --out v1").exit_code == 0
     expect run_command("buttons v1/duo.hlp").stdout == "10  Care [care]\n20  Steam wand [wand]\n"
     expect run_command("press v1/duo.hlp 20") == run_command("show v1/duo.hlp wand")
     expect run_command("press v1/solo.hlp 20")
@@ -139,10 +143,69 @@ test "press displays the topic that a button opens" with scenarios {
 test "show names the replacement of a topic that's gone" with scenarios {
   with_tool(() => {
     write_file("more", "@topic jug: Milk jug\n@replaces wand")
-    expect run_command("build header topics more --out v1").exit_code == 0
+    expect run_command("build --first-edition header topics more --out v1").exit_code == 0
     expect run_command("show v1/solo.hlp wand") == CommandResult {
       exit_code: 1,
       stderr: "helpc: this file has no topic 'wand', which is replaced by 'jug'\n",
     }
+  })
+}
+
+fn ship_first_edition() {
+  expect run_command("build --first-edition header topics --out v1").exit_code == 0
+}
+
+test "build has to be told what was shipped" with scenarios {
+  with_tool(() => {
+    ship_first_edition()
+    for options in ["", "--first-edition --shipped v1"] {
+      result = run_command("build header topics {options}")
+      expect result.exit_code == 2 and result.stderr.contains("either --shipped or --first-edition")
+    }
+
+    expect run_command("build header topics --shipped v0")
+      == CommandResult { exit_code: 2, stderr: "helpc: v0: no such file or folder\n" }
+  })
+}
+
+test "a new edition keeps the shipped buttons, or isn't built" with scenarios {
+  with_tool(() => {
+    ship_first_edition()
+    write_file("topics", "@topic care: Care")
+    expect run_command("build header topics --shipped v1 --out v2") == CommandResult {
+      exit_code: 1,
+      stderr: "button 20 was shipped for 'wand', which is gone: write '@replaces wand' in another topic (for duo)\n",
+    }
+
+    write_file("topics", "@topic care: Care\n@replaces wand")
+    expect run_command("build header topics --shipped v1 --out v2").exit_code == 0
+    expect run_command("buttons v2/duo.hlp").stdout
+      == "10  Care [care]\n20  Care [care], replaces wand\n"
+    expect run_command("buttons v2/solo.hlp").stdout == "10  Care [care]\n"
+  })
+}
+
+test "a shipped file that's missing, damaged or another model's stops the build" with scenarios {
+  with_tool(() => {
+    ship_first_edition()
+    command = "build header topics --shipped v1"
+    write_file("v1/duo.hlp", read_file_bytes("v1/solo.hlp") else panic("it was just built"))
+    expect run_command(command)
+      == CommandResult { exit_code: 2, stderr: "helpc: v1/duo.hlp: it's the help file of 'solo'\n" }
+    write_file("v1/duo.hlp", "EQHF")
+    expect run_command(command)
+      == CommandResult { exit_code: 2, stderr: "helpc: v1/duo.hlp: it's damaged or cut short\n" }
+    scenarios.remove_file("v1/duo.hlp")
+    expect run_command(command).exit_code == 1
+    expect run_command("{command} --new-model duo").exit_code == 0
+  })
+}
+
+test "a model that has left the manual is pointed out" with scenarios {
+  with_tool(() => {
+    ship_first_edition()
+    write_file("header", "@manual Coffee\n@edition 2\n@model duo: Duo")
+    expect run_command("build header topics --shipped v1 --out v2").stdout
+      == "duo.hlp: 2 topics, 2 buttons\nsolo.hlp: not built, since the manual no longer has this model\n"
   })
 }

@@ -15,7 +15,27 @@ pub fn read_help_file(path: Path) -> HelpFile {
   help_file.decode(stored) catch damage { fail Unusable { message: "{path}: {damage.message}" } }
 }
 
-pub fn file_name(model: Str) -> Text { "{model}.hlp" }
+// Returns the folder's help files by model, and ignores anything else in it.
+pub fn read_edition(folder: Path) -> Map<Text, HelpFile> {
+  names = io.list_names(folder) catch e { fail Unusable { message: "{e.unquoted()}" } }
+  var files = Map<Text, HelpFile>()
+  for name in names {
+    // A dot marks a copy's metadata, such as the ._solo.hlp that macOS leaves.
+    if name.starts_with(".") or not name.ends_with(extension) { continue }
+    file = read_help_file("{folder}/{name}")
+    if name != file_name(file.model) {
+      fail Unusable { message: "{folder}/{name}: it's the help file of '{file.model}'" }
+    }
+
+    files[file.model] = file
+  }
+
+  files
+}
+
+const extension = ".hlp"
+
+pub fn file_name(model: Str) -> Text { "{model}{extension}" }
 
 // The folder appears whole or not at all. It has to be new, since one that's already there may be
 // the only record of what was shipped.

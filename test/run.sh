@@ -19,10 +19,10 @@ expect_text() {
 }
 
 printf '@manual M\n@edition 1\n@model a: A\n@topic t: T\n' > manual
-expect_exit 0 "$PROGRAM" build manual --out v1
+expect_exit 0 "$PROGRAM" build --first-edition manual --out v1
 expect_text v1/a.hlp EQHF
 
-expect_exit 2 "$PROGRAM" build missing
+expect_exit 2 "$PROGRAM" build --first-edition missing
 expect_text err 'no such file or folder'
 
 expect_exit 0 "$PROGRAM" --help
