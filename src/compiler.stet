@@ -28,6 +28,8 @@ pub fn compile(source: Manual, model: Str, shipped: buttons.Table) -> HelpFile {
     }
   }
 
+  claim if succeeds { stability.remembers_all(result.buttons, shipped) }
+
   var mistakes = List<Mistake>()
   topics = pages(source, model, edit mistakes)
   warnings = notices(required_by(topics), source, model, edit mistakes)

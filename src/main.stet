@@ -1,8 +1,9 @@
-// The command line. It exits with 1 if the manual has a mistake or a lookup finds nothing, and
-// with 2 if the arguments or files can't be used.
+// The command line. It exits with 1 if the manual has a mistake, a check fails or a lookup finds
+// nothing, and with 2 if the arguments or files can't be used.
 import cli
 import io
 import printf
+import ./comparison
 import ./display
 import ./edition { Rejected }
 import ./help_file { ButtonNumber }
@@ -13,6 +14,7 @@ import ./storage { Unusable }
 // Compiles a manual into a help file for each machine model.
 type Command =
   | build(sources: Sources, Build)  // compile the manual's source files, in the order given
+  | check(shipped: cli.File, new: cli.File, Check)  // check an edition against a shipped one
   | show(file: cli.File, topic: Text)  // display a topic
   | press(file: cli.File, button: ButtonNumber)  // display what a help button opens
   | contents(file: cli.File)  // display the contents tree
@@ -30,7 +32,12 @@ data Build {
   where first_edition == (shipped is none), "pass either --shipped or --first-edition",
     not first_edition or new_models.is_empty(), "--new-model goes with --shipped"
 
+data Check {
+  discontinued: List<Text>,  // a shipped model that needs no new file
+}
+
 Command is cli.Cli
+Check is cli.Cli { discontinued as "--discontinued ID" }
 
 Build is cli.Cli {
   out as "-o --out FOLDER", shipped as "--shipped FOLDER", new_models as "--new-model ID"
@@ -55,6 +62,7 @@ fn main() -> u8 {
 fn run(command: Command) {
   match command {
     :build(sources, options) => build(sources, options)
+    :check(shipped, new, options) => check(shipped.path(), new.path(), options)
     :show(file, topic) => show(file.path(), topic)
     :press(file, number) => press(file.path(), number)
     :contents(file) => print(display.contents(storage.read_help_file(file.path())))
@@ -93,6 +101,14 @@ fn build(sources: Sources, options: Build) {
   if options.out is none {
     Console.print("Nothing was written, since there's no --out.")
   }
+}
+
+fn check(shipped_path: Path, new_path: Path, options: Check) {
+  shipped = storage.read_edition(shipped_path)
+  findings = comparison.compare(shipped, storage.read_edition(new_path), options.discontinued)
+  print(findings.changes)
+  if not findings.faults.is_empty() { fail Rejected { reasons: findings.faults } }
+  Console.print("Every shipped button reaches its topic or a declared replacement.")
 }
 
 fn show(path: Path, topic: Str) {

@@ -209,3 +209,31 @@ test "a model that has left the manual is pointed out" with scenarios {
       == "duo.hlp: 2 topics, 2 buttons\nsolo.hlp: not built, since the manual no longer has this model\n"
   })
 }
+
+test "check compares two folders or two files" with scenarios {
+  with_tool(() => {
+    ship_first_edition()
+    write_file("topics", "@topic care: Care\n@button 10")
+    expect run_command("build --first-edition header topics --out v2").exit_code == 0
+    expect run_command("check v1 v2") == CommandResult {
+      exit_code: 1,
+      stdout: "duo: the topic 'wand' is removed\n",
+      stderr: "duo: button 20 opened 'wand', and is missing\n",
+    }
+
+    expect run_command("check v1/solo.hlp v2/solo.hlp") == CommandResult {
+      stdout: "Every shipped button reaches its topic or a declared replacement.\n",
+    }
+
+    expect run_command("check v1/solo.hlp v2/duo.hlp").exit_code == 1
+    expect run_command("check v1 v2/solo.hlp --discontinued duo").exit_code == 0
+  })
+}
+
+test "check doesn't pass just because it found nothing to check" with scenarios {
+  with_tool(() => {
+    ship_first_edition()
+    expect run_command("check . v1")
+      == CommandResult { exit_code: 2, stderr: "helpc: .: it has no help files\n" }
+  })
+}

@@ -108,6 +108,10 @@ pub spec fn is_kept(
       or buttons.is_declared_move(number, was.topic, now.topic, source, model))
 }
 
-pub spec fn remembers(now: Button, was: Button) -> Bool {
+pub spec fn remembers_all(carried: Table, shipped: Table) -> Bool {
+  every number, was in shipped { carried.get(number) is some(now) and remembers(now, was) }
+}
+
+spec fn remembers(now: Button, was: Button) -> Bool {
   now.covers(was.topic) and every earlier in was.replaces { now.covers(earlier) }
 }

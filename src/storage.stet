@@ -15,21 +15,27 @@ pub fn read_help_file(path: Path) -> HelpFile {
   help_file.decode(stored) catch damage { fail Unusable { message: "{path}: {damage.message}" } }
 }
 
-// Returns the folder's help files by model, and ignores anything else in it.
-pub fn read_edition(folder: Path) -> Map<Text, HelpFile> {
-  names = io.list_names(folder) catch e { fail Unusable { message: "{e.unquoted()}" } }
+// Returns help files by model, from a folder of them or from a single file.
+pub fn read_edition(path: Path) -> Map<Text, HelpFile> {
+  names = io.list_names(path) catch e {
+    if e.reason is not :not_folder { fail Unusable { message: "{e.unquoted()}" } }
+    file = read_help_file(path)
+    return Map.of_pairs([(file.model, file)])
+  }
+
   var files = Map<Text, HelpFile>()
   for name in names {
     // A dot marks a copy's metadata, such as the ._solo.hlp that macOS leaves.
     if name.starts_with(".") or not name.ends_with(extension) { continue }
-    file = read_help_file("{folder}/{name}")
+    file = read_help_file("{path}/{name}")
     if name != file_name(file.model) {
-      fail Unusable { message: "{folder}/{name}: it's the help file of '{file.model}'" }
+      fail Unusable { message: "{path}/{name}: it's the help file of '{file.model}'" }
     }
 
     files[file.model] = file
   }
 
+  if files.is_empty() { fail Unusable { message: "{path}: it has no help files" } }
   files
 }
 

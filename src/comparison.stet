@@ -1,0 +1,102 @@
+// Checks a new edition against a shipped one, from their help files alone.
+import ./edition { Shipped }
+import ./help_file { ButtonNumber, HelpFile }
+import ./stability
+
+// A fault breaks the promise about buttons. A change is just for a reviewer to look at.
+pub data Findings { faults: List<Text>, changes: List<Text> }
+
+pub fn compare(shipped: Shipped, new: Map<Text, HelpFile>, discontinued: [Text]) -> Findings {
+  claim result.faults.is_empty() == every model, was in shipped {
+    if new.get(model) is some(now) { keeps_buttons(was, now) } else { discontinued.has(model) }
+  }
+
+  faults = shipped.entry_list().flat_map(entry => {
+    model_faults(entry.value, new.get(entry.key), discontinued.has(entry.key))
+  })
+
+  var changes = List<Text>()
+  for model, was in shipped {
+    if new.get(model) is some(now) {
+      changes.append(changes_between(was, now).map(change => "{model}: {change}"))
+    } else if discontinued.has(model) {
+      changes.push("{model}: the model is discontinued")
+    }
+  }
+
+  for model, _ in new {
+    if not shipped.has(model) { changes.push("{model}: the model is new") }
+  }
+
+  Findings { faults, changes }
+}
+
+spec fn keeps_buttons(was: HelpFile, now: HelpFile) -> Bool {
+  every number, shipped in was.buttons {
+    now.buttons.get(number) is some(button)
+      and (button.topic == shipped.topic
+        or button.replaces.has(shipped.topic)
+        or now.replacements.get(shipped.topic) == button.topic)
+  }
+}
+
+fn model_faults(was: HelpFile, new: read HelpFile?, is_discontinued: Bool) -> List<Text> {
+  claim result.is_empty()
+    == if new is some(now) { keeps_buttons(was, now) } else { is_discontinued }
+
+  now = new
+    else return if is_discontinued {
+      []
+    } else {
+      ["{was.model}: there's no new file: if that's intended, pass --discontinued {was.model}"]
+    }
+
+  was.buttons.filter_map((number, button) => {
+    button_fault(number, button.topic, now).map(fault => "{was.model}: {fault}")
+  })
+}
+
+fn button_fault(number: ButtonNumber, topic: Str, now: HelpFile) -> Text? {
+  button = now.buttons.get(number) else return "button {number} opened '{topic}', and is missing"
+  if button.covers(topic) or now.replacements.get(topic) == button.topic { return none }
+  "button {number} opened '{topic}', and now opens '{button.topic}', which isn't its declared replacement"
+}
+
+fn changes_between(was: HelpFile, now: HelpFile) -> List<Text> {
+  var changes = List<Text>()
+  for id, page in was.topics {
+    new_page = now.topics.get(id) else {
+      changes.push("the topic '{id}' is removed")
+      continue
+    }
+
+    for warning in page.warnings.filter(each => not new_page.warnings.has(each)) {
+      changes.push("the topic '{id}' no longer has the warning '{warning}'")
+    }
+  }
+
+  for id, _ in now.topics {
+    if not was.topics.has(id) { changes.push("the topic '{id}' is new") }
+  }
+
+  for number, button in now.buttons {
+    if was.buttons.get(number) is some(shipped) {
+      if shipped.topic != button.topic and button_fault(number, shipped.topic, now) is none {
+        changes.push("button {number} moves from '{shipped.topic}' to '{button.topic}'")
+      }
+    } else {
+      changes.push("button {number} is new, and opens '{button.topic}'")
+    }
+  }
+
+  changes
+}
+
+// The compiler promises that each edition remembers the last. So it remembers all that came before,
+// and passes the check against any of them.
+pub proof fn every_earlier_edition_is_kept(earlier: HelpFile, last: HelpFile, new: HelpFile) {
+  require stability.remembers_all(last.buttons, earlier.buttons)
+  require stability.remembers_all(new.buttons, last.buttons)
+  claim stability.remembers_all(new.buttons, earlier.buttons)
+  claim keeps_buttons(last, new) and keeps_buttons(earlier, new)
+}

@@ -1,0 +1,45 @@
+import ./samples { file_of }
+
+const first = "@procedure a: A\n@button 1\n@requires w\n@topic b: B\n@button 2\n@warning w: W\nHot."
+
+fn only(file: HelpFile) -> Shipped { Shipped.of_pairs([(file.model, file)]) }
+
+// The new file is compiled without the shipped one, as it would be by mistake.
+fn findings(topics: Str) -> Findings { compare(only(file_of(first)), only(file_of(topics)), []) }
+
+test "an unchanged edition has nothing to report" {
+  expect findings(first) == Findings { faults: [], changes: [] }
+}
+
+test "a button that's missing or was given away is a fault" {
+  expect findings("@topic a: A\n@topic b: B\n@button 1\n@replaces a").faults == [
+    "solo: button 1 opened 'a', and now opens 'b', which isn't its declared replacement",
+    "solo: button 2 opened 'b', and is missing",
+  ]
+}
+
+test "declared replacements and other differences are only changes" {
+  topics = "@procedure a: A\n@topic c: C\n@replaces b\n@button 2\n@button 1 replaces a\n@button 3"
+  expect findings(topics) == Findings {
+    faults: [],
+    changes: [
+      "solo: the topic 'a' no longer has the warning 'w'",
+      "solo: the topic 'b' is removed",
+      "solo: the topic 'c' is new",
+      "solo: button 2 moves from 'b' to 'c'",
+      "solo: button 1 moves from 'a' to 'c'",
+      "solo: button 3 is new, and opens 'c'",
+    ],
+  }
+}
+
+test "a model with no new file is a fault, unless it's discontinued" {
+  solo = only(file_of(first, "solo"))
+  duo = only(file_of(first, "duo"))
+  expect compare(solo, duo, []).faults
+    == ["solo: there's no new file: if that's intended, pass --discontinued solo"]
+  expect compare(solo, duo, ["solo"]) == Findings {
+    faults: [],
+    changes: ["solo: the model is discontinued", "duo: the model is new"],
+  }
+}
