@@ -1,3 +1,6 @@
+import ./comparison
+import ./display
+import ./parser
 import ./samples { file_of, manual_of }
 
 test "each model gets a file" {
@@ -33,5 +36,212 @@ test "each model either has a shipped file or is said to be new" {
       "the model 'duo' isn't new: it has a shipped file",
       "the model 'pro' has no shipped file: if it's new, pass --new-model pro",
     ],
+  }
+}
+
+// A plain model of writers who edit a small manual, and try to ship it after each edit. It's
+// written from README.md's rules, and shares no code with the compiler.
+type Machine = solo | duo | pro
+type Subject = a | b | c
+type Number = Int where 1 <= it <= 2
+type Scope = everywhere | only_solo | not_solo | nowhere
+
+type Edit =
+  | set_scope(Subject, Scope)
+  | retire(Subject, Scope, heir: Subject)
+  | set_warning_scope(Scope)
+  | add(Subject, Scope, Part)
+  | clear(Subject)
+
+type Part =
+  | button(Number, taken_from: Subject?)
+  | replaces(Subject)
+  | link(Subject)
+  | warning
+  | term
+
+type Placed { subject: Subject, scope: Scope, part: Part }
+type Draft { scopes: Map<Subject, Scope>, warning_scope: Scope, parts: List<Placed> }
+type Opens = Map<Int, Subject>
+
+table is_in(machine: Machine, scope: Scope) -> Bool {
+  _            | :everywhere => true
+  :solo        | :only_solo  => true
+  :duo or :pro | :not_solo   => true
+  _            | _           => false
+}
+
+table condition(scope: Scope) -> Str {
+  :everywhere => "solo duo pro"
+  :only_solo  => "solo"
+  :not_solo   => "not solo"
+  :nowhere    => "not solo duo pro"
+}
+
+fn Draft.edited(self, change: Edit) -> Draft {
+  var draft = copy self
+  match change {
+    :set_scope(subject, scope) => draft.scopes[subject] = scope
+    :retire(subject, scope, heir) => {
+      draft.scopes[subject] = scope
+      draft.parts.push(Placed { subject: heir, scope: :everywhere, part: :replaces(subject) })
+    }
+    :set_warning_scope(scope) => draft.warning_scope = scope
+    :add(subject, scope, part) => {
+      // Taking a button from a topic also deletes that topic's line for it.
+      if part is :button(number, some(from)) {
+        draft.parts.retain(
+          each => not (each.subject == from and each.part is :button(n, _) and n == number)
+        )
+      }
+
+      draft.parts.push(Placed { subject, scope, part })
+    }
+    :clear(subject) => draft.parts.retain(each => each.subject != subject)
+  }
+
+  draft
+}
+
+fn Draft.source(self) -> Text {
+  var text = "@warning w: W\n@for {condition(@warning_scope)}\nHot.\n"
+  for subject, scope in @scopes {
+    if scope is :nowhere { continue }
+    text.add("@procedure {subject.name}: T\n@for {condition(scope)}\n@step Go.\n")
+    for placed in @parts.filter(each => each.subject == subject) {
+      line = match placed.part {
+        :button(number, none) => "@button {number}"
+        :button(number, some(from)) => "@button {number} replaces {from.name}"
+        :replaces(other) => "@replaces {other.name}"
+        :link(other) => "[[{other.name}]]"
+        :warning => "@requires w"
+        :term => "@index term"
+      }
+
+      text.add("@if {condition(placed.scope)}\n{line}\n@end\n")
+    }
+  }
+
+  text
+}
+
+fn Draft.has(self, subject: Subject, machine: Machine) -> Bool { is_in(machine, @scopes[subject]) }
+
+fn Draft.parts_on(self, machine: Machine) -> List<Placed> {
+  @parts.filter(each => @has(each.subject, machine) and is_in(machine, each.scope))
+}
+
+fn Draft.says(self, subject: Subject, part: Part, machine: Machine) -> Bool {
+  @parts_on(machine).any(each => each.subject == subject and each.part == part)
+}
+
+fn Draft.heirs(self, subject: Subject, machine: Machine) -> List<Subject> {
+  if @has(subject, machine) { return [] }
+  Subject.all.filter(heir => @says(heir, :replaces(subject), machine))
+}
+
+// Returns what each button should open, or none if the draft should be refused.
+fn Draft.expected(self, machine: Machine, before: Opens) -> Opens? {
+  var opens = Opens()
+  for placed in @parts_on(machine) {
+    match placed.part {
+      :button(number, _) => if opens.put(number, placed.subject) is not none { return none }
+      :replaces(other) => if @heirs(other, machine).size > 1 { return none }
+      :link(other) => if not @has(other, machine) { return none }
+      :warning => if not is_in(machine, @warning_scope) { return none }
+      :term => {}
+    }
+  }
+
+  for number, was in before {
+    by_itself = if @has(was, machine) { some(was) } else { @heirs(was, machine).first() }
+    now = try (opens.get(number) else by_itself)
+    if by_itself != now and not @says(now, :button(number, was), machine) { return none }
+    opens[number] = now
+  }
+
+  opens
+}
+
+fn expect_file(file: HelpFile, draft: Draft, machine: Machine, opens: Opens) {
+  included = Subject.all.filter(subject => draft.has(subject, machine))
+  expect file.topics.keys() == included.map(subject => "{subject.name}")
+  expect file.buttons.map((number, button) => "{number} {button.topic}").sorted()
+    == opens.map((number, subject) => "{number} {subject.name}").sorted()
+  expect file.index.flat_map(entry => entry.topics)
+    == included.filter(each => draft.says(each, :term, machine)).map(each => "{each.name}")
+
+  for subject in included {
+    warning = if draft.says(subject, :warning, machine) {
+      "! WARNING: W\n!\n! Hot.\n\n"
+    } else {
+      ""
+    }
+
+    links = draft.parts_on(machine).filter_map(each => {
+      if each.subject == subject and each.part is :link(other) {
+        "\n\nT [{other.name}]"
+      } else {
+        none
+      }
+    })
+
+    expect display.topic(file, subject.name).join("\n")
+      == "T\n=\n\n{warning} 1. Go.{links.join("")}"
+  }
+}
+
+test "a run of editions matches the model, and each passes the check against all before it" (
+  edits: List<Edit>,
+) {
+  var draft = Draft {
+    scopes: Map.of(Subject.all, subject => (subject, Scope.everywhere)),
+    warning_scope: :everywhere,
+    parts: [],
+  }
+
+  var opens = Map.of(Machine.all, machine => (machine, Opens()))
+  var history: List<Shipped> = [Shipped()]
+  for change in [Edit.add(:a, :everywhere, :button(1, none))] + edits {
+    next = draft.edited(change)
+    expected = Machine.all.filter_map(machine => next.expected(machine, opens[machine]))
+    last = history[history.size - 1]
+    if expected.size < Machine.all.size {
+      expect compile(manual_of(next.source()), last) fails Rejected { .. }
+      continue
+    }
+
+    files =
+      compile(manual_of(next.source()), last).map(file => help_file.decode(help_file.encode(file)))
+    for at, machine in Machine.all {
+      expect_file(files[at], next, machine, expected[at])
+      opens[machine] = expected[at]
+    }
+
+    new = Map.of(files, file => (file.model, file))
+    for earlier in history { expect comparison.compare(earlier, new, []).faults == [] }
+    history.push(new)
+    draft = next
+  }
+}
+
+const example: [u8] = embed "../example/edition-2.manual"
+
+test "a manual with any byte changed is either refused, or builds files that can be displayed" (
+  position: u16,
+  new_byte: u8?,
+) {
+  var damaged = copy example
+  at = Int(position) % damaged.size
+  if new_byte is some(byte) { damaged[at] = byte } else { damaged.truncate(at) }
+
+  source = parser.parse([parser.Source { name: "m", text: damaged.utf8_lossy() }]) catch _ {
+    return
+  }
+
+  files = compile(source, Map()) catch _ { return }
+  for file in files {
+    expect display.contents(file).size == 2 + file.topics.size
+    for id, page in file.topics { expect display.topic(file, id)[0] == page.title }
   }
 }
