@@ -39,7 +39,7 @@ test "each model either has a shipped file or is said to be new" {
   }
 }
 
-// A plain model of writers who edit a small manual, and try to ship it after each edit. It's
+// A plain model of writers who edit a small manual, and try to ship it now and then. It's
 // written from README.md's rules, and shares no code with the compiler.
 type Machine = solo | duo | pro
 type Subject = a | b | c
@@ -191,9 +191,9 @@ fn expect_file(file: HelpFile, draft: Draft, machine: Machine, opens: Opens) {
   }
 }
 
-test "a run of editions matches the model, and each passes the check against all before it" (
-  edits: List<Edit>,
-) {
+// Ships a first edition with one button, and then tries to ship each batch of edits. A batch that's
+// refused is undone.
+fn expect_editions(batches: [List<Edit>]) {
   var draft = Draft {
     scopes: Map.of(Subject.all, subject => (subject, Scope.everywhere)),
     warning_scope: :everywhere,
@@ -202,8 +202,11 @@ test "a run of editions matches the model, and each passes the check against all
 
   var opens = Map.of(Machine.all, machine => (machine, Opens()))
   var history: List<Shipped> = [Shipped()]
-  for change in [Edit.add(:a, :everywhere, :button(1, none))] + edits {
-    next = draft.edited(change)
+  first: List<Edit> = [:add(:a, :everywhere, :button(1, none))]
+  for batch in [first] + batches {
+    var next = copy draft
+    for change in batch { next = next.edited(change) }
+
     expected = Machine.all.filter_map(machine => next.expected(machine, opens[machine]))
     last = history[history.size - 1]
     if expected.size < Machine.all.size {
@@ -225,9 +228,26 @@ test "a run of editions matches the model, and each passes the check against all
   }
 }
 
+test "a run of editions matches the model, and each passes the check against all before it" (
+  edits: List<(Edit, Edit?)>,
+) {
+  expect_editions(edits.map(((one, other)) => if other is some(two) { [one, two] } else { [one] }))
+}
+
+// Generated edits seldom line up like this.
+test "each way of retiring a topic while its button is listed again matches the model" {
+  expect_editions([
+    [
+      :clear(:a),
+      :retire(:a, each(Scope.all), each(Subject.all)),
+      :add(each(Subject.all), each(Scope.all), :button(1, each(none, Subject.a, Subject.c))),
+    ],
+  ])
+}
+
 const example: [u8] = embed "../example/edition-2.manual"
 
-test "a manual with any byte changed is either refused, or builds files that can be displayed" (
+test "a manual with a byte changed is either refused, or builds files that can be displayed" (
   position: u16,
   new_byte: u8?,
 ) {
