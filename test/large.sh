@@ -1,0 +1,39 @@
+#!/bin/sh
+# Builds and checks two editions of a manual far larger than a real one: 20,000 procedures for 10
+# models. In the second, half of them are gone, and one topic replaces them all.
+set -eu
+
+write_manual() {
+  awk -v edition="$1" 'BEGIN {
+    print "@manual Large\n@edition " edition
+    for (m = 0; m < 10; m++) print "@model m" m ": Model " m
+    for (w = 0; w < 100; w++) print "@warning w" w ": Warning " w "\nKeep clear of part " w "."
+    print "@topic top: Top"
+    for (t = 0; t < 20000; t++) if (edition == 2 && t % 2) print "@replaces t" t
+    for (t = 0; t < 20000; t++) {
+      if (edition == 2 && t % 2) continue
+      print "@procedure t" t ": Procedure " t "\n@under top\n@for not m" t % 10
+      print "@button " t "\n@index term " t % 5000 "\n@requires w" t % 100
+      for (s = 0; s < 5; s++) print "@step Turn the handle until it clicks, and then see [[top]]."
+      print "@if m1 m2\n@step Close the guard.\n@end"
+    }
+  }'
+}
+
+write_manual 1 > one
+write_manual 2 > two
+"$PROGRAM" build one --first-edition --out v1 > built
+grep -qx 'm0.hlp: 18,001 topics, 18,000 buttons' built
+"$PROGRAM" build two --shipped v1 --out v2 > built
+grep -qx 'm0.hlp: 8,001 topics, 18,000 buttons' built
+"$PROGRAM" check v1 v2 > changes
+grep -qx "m0: button 19999 moves from 't19999' to 'top'" changes
+
+test "$("$PROGRAM" contents v1/m0.hlp | wc -l)" -eq 18003
+test "$("$PROGRAM" index v1/m0.hlp | wc -l)" -eq 22500
+test "$("$PROGRAM" buttons v2/m0.hlp | wc -l)" -eq 18000
+"$PROGRAM" press v2/m0.hlp 19999 > shown
+test "$(head -n 1 shown)" = Top
+"$PROGRAM" show v2/m1.hlp t19998 > shown
+grep -qx '! WARNING: Warning 98' shown
+grep -qx ' 6. Close the guard.' shown
