@@ -35,15 +35,14 @@ pub fn compile(source: Manual, shipped: Shipped) -> List<HelpFile> {
     every file in result { keeps_shipped(file, shipped, source) }
   }
 
+  claim if succeeds { result.size == source.models.size }
+
   var files = List<HelpFile>(), models_by_mistake = Map<Mistake, List<Text>>()
   for model, _ in source.models {
     invariant every file in files { keeps_shipped(file, shipped, source) }
 
-    file = compiler.compile(
-      source,
-      model,
-      shipped.get(model)?.buttons else Map(),
-    ) catch Refused(refused) {
+    shipped_buttons = shipped.get(model)?.buttons else Map()
+    file = compiler.compile(source, model, shipped_buttons) catch Refused(refused) {
       for mistake in refused.mistakes {
         models_by_mistake.get_or_insert(mistake, []).push_unique(model)
       }
@@ -54,7 +53,7 @@ pub fn compile(source: Manual, shipped: Shipped) -> List<HelpFile> {
     files.push(file)
   }
 
-  if files.size < source.models.size { fail Rejected { reasons: describe(models_by_mistake) } }
+  if files.size != source.models.size { fail Rejected { reasons: describe(models_by_mistake) } }
   files
 }
 

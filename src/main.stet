@@ -11,6 +11,13 @@ import ./keywords
 import ./parser { Source, Unreadable }
 import ./storage { Unusable }
 
+// All that's ever written is an edition that compiled for every model.
+claim before storage.save_edition(_, files) {
+  last edition.compile returned built and built == files
+}
+
+claim never uses files except [files.read, storage.save_edition]
+
 // Compiles a manual into a help file for each machine model.
 type Command =
   | build(sources: Sources, Build)  // compile the manual's source files, in the order given
