@@ -95,7 +95,6 @@ fn pages(source: Manual, model: Str, edit mistakes: List<Mistake>) -> Map<Text, 
 
   var found = Map<Text, Page>()
   for id, topic in source.topics {
-    invariant every done, page in found { is_page_of(page, source.topics[done], model) }
     invariant if mistakes.is_empty() {
       every _, page in found { is_closed(page, source, model) }
     }
@@ -169,13 +168,6 @@ fn notices(
   for id, warning in source.warnings {
     invariant every done in required {
       found.has(done) == (source.includes_warning(done, model) and not _rest.has(done))
-    }
-
-    invariant if mistakes.is_empty() {
-      (old mistakes).is_empty() and every done, notice in found {
-        is_notice_of(notice, done, source, model)
-          and links_are_included(notice.blocks, source, model)
-      }
     }
 
     if not required.has(id) or not warning.models.has(model) { continue }

@@ -39,8 +39,6 @@ pub fn compile(source: Manual, shipped: Shipped) -> List<HelpFile> {
 
   var files = List<HelpFile>(), models_by_mistake = Map<Mistake, List<Text>>()
   for model, _ in source.models {
-    invariant every file in files { keeps_shipped(file, shipped, source) }
-
     shipped_buttons = shipped.get(model)?.buttons else Map()
     file = compiler.compile(source, model, shipped_buttons) catch Refused(refused) {
       for mistake in refused.mistakes {

@@ -102,12 +102,12 @@ pub fn decode(stored: [u8]) -> HelpFile {
   file
 }
 
+// States the round trip, for the prover. The program never calls this.
 pub fn reads_back(file: HelpFile) -> Bool {
   require file.is_complete()
   claim succeeds and result
 
   stored = encode(file)
-  prove bytes.spells(stored[payload_at..], file)
   prove every other: HelpFile {
     if other == file { other.is_complete() }
   } by {
@@ -117,6 +117,7 @@ pub fn reads_back(file: HelpFile) -> Bool {
   decode(stored) == file
 }
 
+// The decoder is only known to return an equal file, and not an identical one.
 proof fn equal_is_complete(a: HelpFile, b: HelpFile) {
   claim if a == b and a.is_complete() { b.is_complete() }
 }

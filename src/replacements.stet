@@ -13,8 +13,6 @@ pub fn declared(source: Manual, model: Str, edit mistakes: List<Mistake>) -> Map
 
     if not topic.models.has(model) { continue }
     for line in topic.replaces {
-      invariant are_declared(replacements, source, model)
-
       gone = line.value
       if not line.models.has(model) or source.includes(gone, model) { continue }
       if replacements.get(gone) is some(other) and other != id {

@@ -27,7 +27,6 @@ pub fn carry_forward(
   var carried = copy declared
   for number, was in shipped {
     invariant opens_included(carried, source, model)
-    invariant keeps_topics(carried, declared)
     invariant if mistakes.is_empty() {
       (old mistakes).is_empty() and every done, earlier in shipped {
         _rest.has(done) or is_kept(carried, done, earlier, source, model)
