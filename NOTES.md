@@ -2,11 +2,13 @@
 
 ## Open questions
 - **Do the machines already have a reader with a format of its own?** SPEC.md names none, so the
-  file's layout is ours.
+  file's layout is ours. A reader has to load the whole file, since it has no table of offsets.
 - **What should a link to an excluded topic do?** The build is refused. Dropping the link would
   leave a sentence such as "First do this" that leads nowhere.
 - **What should happen to a procedure whose warning is excluded?** The build is refused. Dropping
   the procedure would hide the mistake, and the warning's text was written for other machines.
+- **May a new edition stop requiring a warning?** It may, since the manual says what's required.
+  `check` lists that as a change, and doesn't fail.
 
 ## Rules that must always hold
 1. A help button that has ever shipped still opens its topic, or a replacement that we declared.
@@ -14,4 +16,27 @@
 3. Nobody is shown a procedure without first being shown the warnings that it requires.
 4. A machine's file has all the topics that apply to its model, and no others.
 5. A help file reads back as it was compiled, and a damaged one is refused and not shown.
-6. A build writes the whole edition or nothing, and never touches an edition that's already there.
+6. A build writes the whole edition or nothing, and never changes a help file that's already there.
+
+## Other rules
+- Button numbers belong to each model, so one number may open different topics on different models.
+  A model can't have two `@button` lines for one number.
+- A shipped number can never be retired. It can only be moved.
+- A button that has moved stays moved, even if its old topic comes back, until a
+  `@button N replaces ID` line moves it again.
+- `@replaces` isn't followed in chains. If a replacement is itself replaced before it ships, the new
+  line has to name both. Two topics can't replace the same one for the same model.
+- A shipped model that has left the manual doesn't stop a build, which only points it out.
+- `--out` is refused if anything has that name, even an empty folder. Its parent has to exist.
+- A topic whose `@for` names a model that its parent lacks is a mistake.
+- A topic doesn't inherit its parent's warnings.
+- A file has only the warnings that its topics require, and only those are checked for its model.
+- Topics and warnings share one set of ids. No id begins with a hyphen, and no model is called `not`.
+- A topic or warning ends with its source file. Control characters in a source, apart from tabs, are
+  mistakes.
+- A mistake in a link is reported at the first line of its paragraph, step or item.
+- Index terms that differ only in case share an entry. Sorting and searching ignore case and accents.
+- Text is wrapped at spaces to 80 columns. Control characters and marks of text direction are
+  displayed as U+FFFD.
+- In an edition's folder, only names that end in `.hlp` and don't begin with a dot are read. Each has
+  to be named for its model, and there has to be at least one.
