@@ -120,4 +120,9 @@ pub fn reads_back(file: HelpFile) -> Bool {
 // The decoder is only known to return an equal file, and not an identical one.
 proof fn equal_is_complete(a: HelpFile, b: HelpFile) {
   claim if a == b and a.is_complete() { b.is_complete() }
+
+  if a != b or not a.is_complete() { return }
+  prove every id: Text { a.topics.has(id) == b.topics.has(id) }
+  prove every _, page in b.topics { b.has_all_for(page) }
+  prove every _, notice in b.warnings { b.has_linked_topics(notice.blocks) }
 }
