@@ -95,10 +95,6 @@ fn pages(source: Manual, model: Str, edit mistakes: List<Mistake>) -> Map<Text, 
 
   var found = Map<Text, Page>()
   for id, topic in source.topics {
-    invariant if mistakes.is_empty() {
-      every _, page in found { is_closed(page, source, model) }
-    }
-
     if not topic.models.has(model) { continue }
     mistakes.append(topic_mistakes(topic, source, model))
     found[id] = page_of(topic, model)

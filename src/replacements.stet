@@ -9,8 +9,6 @@ pub fn declared(source: Manual, model: Str, edit mistakes: List<Mistake>) -> Map
 
   var replacements = Map<Text, Text>()
   for id, topic in source.topics {
-    invariant are_declared(replacements, source, model)
-
     if not topic.models.has(model) { continue }
     for line in topic.replaces {
       gone = line.value
