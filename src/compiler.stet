@@ -2,7 +2,7 @@
 import ./buttons
 import ./help_file { Block, HelpFile, Notice, Page }
 import ./keywords
-import ./manual { Conditional, Manual, Mistake, Topic, selected }
+import ./manual { Conditional, Manual, Mistake, Topic, is_text_for, selected }
 import ./replacements
 import ./stability
 
@@ -20,6 +20,7 @@ pub fn compile(source: Manual, model: Str, shipped: buttons.Table) -> HelpFile {
   }
 
   claim if succeeds { result.model == model and result.is_complete() }
+  claim if succeeds { has_own_text(result, source, model) }
   claim if succeeds { buttons.has_declared(result.buttons, source, model) }
   claim if succeeds { has_required_warnings(result, source, model) }
   claim if succeeds {
@@ -50,6 +51,24 @@ pub fn compile(source: Manual, model: Str, shipped: buttons.Table) -> HelpFile {
   }
 }
 
+// The header, each page and each warning say just what the manual says for the model, and every
+// warning is one that a page requires.
+spec fn has_own_text(file: HelpFile, source: Manual, model: Str) -> Bool {
+  file.manual == source.title
+    and file.edition == source.edition
+    and source.models.get(model) == file.model_name
+    and (every id, page in file.topics {
+      source.topics.get(id) is some(topic) and is_page_of(page, topic, model)
+    })
+    and every id, notice in file.warnings {
+      is_notice_of(notice, id, source, model) and is_required(id, file.topics)
+    }
+}
+
+spec fn is_required(warning: Str, topics: Map<Text, Page>) -> Bool {
+  any _, page in topics { page.warnings.has(warning) }
+}
+
 // Each topic for the model lists every warning that it requires, and the file has that warning's
 // own text, which was written for this model and isn't empty.
 spec fn has_required_warnings(file: HelpFile, source: Manual, model: Str) -> Bool {
@@ -69,7 +88,7 @@ spec fn is_notice_of(notice: Notice, id: Str, source: Manual, model: Str) -> Boo
   source.warnings.get(id) is some(warning)
     and warning.models.has(model)
     and notice.title == warning.title
-    and notice.blocks == selected(warning.blocks, model)
+    and is_text_for(notice.blocks, warning.blocks, model)
     and not notice.blocks.is_empty()
 }
 
@@ -104,15 +123,22 @@ fn pages(source: Manual, model: Str, edit mistakes: List<Mistake>) -> Map<Text, 
 }
 
 spec fn is_page_of(page: Page, topic: Topic, model: Str) -> Bool {
-  every required in topic.required_warnings {
-    if required.models.has(model) { page.warnings.has(required.value) }
-  }
+  page.title == topic.title
+    and page.is_procedure == topic.is_procedure
+    and page.parent == topic.parent
+    and is_text_for(page.blocks, topic.blocks, model)
+    and (every id in page.warnings { manual.names(topic.required_warnings, id, model) })
+    and every required in topic.required_warnings {
+      if required.models.has(model) { page.warnings.has(required.value) }
+    }
 }
 
 fn required_by(topics: Map<Text, Page>) -> Set<Text> {
   claim every _, page in topics {
     every id in page.warnings { result.has(id) }
   }
+
+  claim every id in result { is_required(id, topics) }
 
   var required = Set<Text>()
   for _, page in topics { required.extend(page.warnings) }
@@ -153,6 +179,7 @@ fn notices(
   model: Str,
   edit mistakes: List<Mistake>,
 ) -> Map<Text, Notice> {
+  claim every id, _ in result { required.has(id) }
   claim every id in required { result.has(id) == source.includes_warning(id, model) }
   claim if mistakes.is_empty() {
     (old mistakes).is_empty() and every id, notice in result {

@@ -37,6 +37,17 @@ pub fn selected<T: Copy>(parts: [Conditional<T>], model: Str) -> List<T> {
   parts.filter(part => part.models.has(model)).map(part => part.value)
 }
 
+// The blocks are just those that were written for the model, in order. This doesn't call
+// `selected`, so that a slip there can't change the claims too.
+pub spec fn is_text_for(blocks: [Block], written: [Conditional<Block>], model: Str) -> Bool {
+  blocks == written.filter(block => block.models.has(model)).map(block => block.value)
+}
+
+// One of the lines names the value for the model.
+pub spec fn names(lines: [Conditional<Text>], value: Str, model: Str) -> Bool {
+  any line in lines { line.models.has(model) and line.value == value }
+}
+
 pub fn Manual.includes(self, topic_id: Str, model: Str) -> Bool {
   @topics.get(topic_id) is some(topic) and topic.models.has(model)
 }
