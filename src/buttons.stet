@@ -8,6 +8,7 @@ pub type Table = Map<ButtonNumber, Button>
 // no model has both.
 pub fn declared(source: Manual, model: Str, edit mistakes: List<Mistake>) -> Table {
   claim opens_included(result, source, model) and moves_are_declared(result, source, model)
+  claim every number, button in result { is_listed(number, button.topic, source, model) }
   claim if mistakes.is_empty() {
     (old mistakes).is_empty() and has_declared(result, source, model)
   }
@@ -32,6 +33,7 @@ fn add_own(edit buttons: Table, id: Str, topic: Topic, model: Str, edit mistakes
   claim every number, button in buttons {
     (old buttons).get(number) == button
       or (button.topic == id
+        and lists(topic, number, model)
         and every was in button.replaces { says_moved(topic, number, was, model) })
   }
 
@@ -68,6 +70,15 @@ spec fn has_own(buttons: Table, id: Str, topic: Topic, model: Str) -> Bool {
       buttons.get(line.value.number) is some(button) and button.topic == id
     }
   }
+}
+
+// The topic `id` has a @button line with this number, for this model.
+pub spec fn is_listed(number: ButtonNumber, id: Str, source: Manual, model: Str) -> Bool {
+  source.topics.get(id) is some(topic) and lists(topic, number, model)
+}
+
+spec fn lists(topic: Topic, number: ButtonNumber, model: Str) -> Bool {
+  any line in topic.buttons { line.models.has(model) and line.value.number == number }
 }
 
 pub spec fn moves_are_declared(buttons: Table, source: Manual, model: Str) -> Bool {

@@ -43,3 +43,18 @@ test "a model with no new file is a fault, unless it's discontinued" {
     changes: ["solo: the model is discontinued", "duo: the model is new"],
   }
 }
+
+test "one button's history doesn't excuse another's move" {
+  shipped = file_of("@topic a: A\n@button 1\n@button 2")
+  new = file_of("@topic a: A\n@topic b: B\n@button 1 replaces a\n@button 2")
+  expect compare(only(shipped), only(new), []).faults
+    == ["solo: button 2 opened 'a', and now opens 'b', which isn't its declared replacement"]
+}
+
+test "building against the wrong edition doesn't excuse a move from the right one" {
+  shipped = file_of("@topic a: A\n@button 1")
+  never_shipped = file_of("@topic a: A\n@topic b: B\n@button 1")
+  new = file_of("@topic a: A\n@topic c: C\n@replaces b", shipped: never_shipped)
+  expect compare(only(shipped), only(new), []).faults
+    == ["solo: button 1 opened 'a', and now opens 'c', which isn't its declared replacement"]
+}

@@ -30,6 +30,7 @@ pub fn compile(source: Manual, model: Str, shipped: buttons.Table) -> HelpFile {
   }
 
   claim if succeeds { stability.remembers_all(result.buttons, shipped) }
+  claim if succeeds { invents_no_button_or_move(result, source, model, shipped) }
 
   var mistakes = List<Mistake>()
   topics = pages(source, model, edit mistakes)
@@ -49,6 +50,19 @@ pub fn compile(source: Manual, model: Str, shipped: buttons.Table) -> HelpFile {
     buttons: button_table,
     replacements: stand_ins,
   }
+}
+
+spec fn invents_no_button_or_move(
+  file: HelpFile,
+  source: Manual,
+  model: Str,
+  shipped: buttons.Table,
+) -> Bool {
+  stability.has_true_history(file.buttons, shipped, source, model)
+    and replacements.are_declared(file.replacements, source, model)
+    and every number, button in file.buttons {
+      shipped.has(number) or buttons.is_listed(number, button.topic, source, model)
+    }
 }
 
 // The header, each page and each warning say just what the manual says for the model, and every

@@ -19,6 +19,8 @@ pub fn carry_forward(
   proved require replacements.are_declared(stand_ins, source, model)
   claim opens_included(result, source, model)
   claim keeps_topics(result, declared)
+  claim every number, _ in result { shipped.has(number) or declared.has(number) }
+  claim has_true_history(result, shipped, source, model)
   claim if mistakes.is_empty() {
     (old mistakes).is_empty()
       and every number, was in shipped { is_kept(result, number, was, source, model) }
@@ -27,6 +29,7 @@ pub fn carry_forward(
   var carried = copy declared
   for number, was in shipped {
     invariant opens_included(carried, source, model)
+    invariant has_true_history(carried, shipped, source, model)
     invariant if mistakes.is_empty() {
       (old mistakes).is_empty() and every done, earlier in shipped {
         _rest.has(done) or is_kept(carried, done, earlier, source, model)
@@ -62,6 +65,7 @@ fn destination(
 // deleted the old @replaces lines.
 fn with_history(topic: Str, declared: [Text], was: Button) -> Button {
   claim result.topic == topic and remembers(result, was)
+  claim every id in result.replaces { id == was.topic or was.replaces.has(id) or declared.has(id) }
 
   var replaces = Set.of(was.replaces)
   replaces.add(was.topic)
@@ -105,6 +109,17 @@ pub spec fn is_kept(
     and (now.topic == was.topic
       or replacements.is_declared(was.topic, now.topic, source, model)
       or buttons.is_declared_move(number, was.topic, now.topic, source, model))
+}
+
+// `check` believes a button's history. So that may only name a topic which the same button opened
+// or remembered in the shipped file, or which its @button line says that it replaces.
+pub spec fn has_true_history(carried: Table, shipped: Table, source: Manual, model: Str) -> Bool {
+  every number, now in carried {
+    every id in now.replaces {
+      (shipped.get(number) is some(was) and (id == was.topic or was.replaces.has(id)))
+        or buttons.is_declared_move(number, id, now.topic, source, model)
+    }
+  }
 }
 
 pub spec fn remembers_all(carried: Table, shipped: Table) -> Bool {
