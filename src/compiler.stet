@@ -5,6 +5,7 @@ import ./keywords
 import ./manual { Conditional, Manual, Mistake, Topic, is_text_for, selected }
 import ./replacements
 import ./stability
+import ./tree
 
 pub data Refused { mistakes: List<Mistake> }
 
@@ -20,6 +21,7 @@ pub fn compile(source: Manual, model: Str, shipped: buttons.Table) -> HelpFile {
   }
 
   claim if succeeds { result.model == model and result.is_complete() }
+  claim if succeeds and manual.is_acyclic(source.topics) { tree.is_acyclic(result.topics) }
   claim if succeeds { has_own_text(result, source, model) }
   claim if succeeds { buttons.has_declared(result.buttons, source, model) }
   claim if succeeds { has_required_warnings(result, source, model) }
@@ -34,6 +36,10 @@ pub fn compile(source: Manual, model: Str, shipped: buttons.Table) -> HelpFile {
 
   var mistakes = List<Mistake>()
   topics = pages(source, model, edit mistakes)
+  prove every ids: List<Text> {
+    if tree.is_endless(ids, topics) { manual.is_endless(ids, source.topics) }
+  }
+
   warnings = notices(required_by(topics), source, model, edit mistakes)
   stand_ins = replacements.declared(source, model, edit mistakes)
   listed = buttons.declared(source, model, edit mistakes)

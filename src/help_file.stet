@@ -1,6 +1,7 @@
 // One model's help file, and how it's stored.
 import bytes { Bytes }
 import crc
+import ./tree
 
 pub data HelpFile {
   manual: Text,
@@ -90,7 +91,7 @@ pub fn encode(file: HelpFile) -> List<u8> {
 }
 
 pub fn decode(stored: [u8]) -> HelpFile {
-  claim if succeeds { result.is_complete() }
+  claim if succeeds { result.is_complete() and tree.is_acyclic(result.topics) }
 
   if not stored.starts_with(signature) { fail Damage.not_help_file }
   if stored.size < payload_at { fail Damage.wrong_checksum }
@@ -98,20 +99,22 @@ pub fn decode(stored: [u8]) -> HelpFile {
   payload = stored[payload_at..]
   if stored.le32(checksum_at) != crc.crc32(0, payload) { fail Damage.wrong_checksum }
   file = bytes.try_decode<HelpFile>(payload) else fail Damage.malformed
-  if not file.is_complete() { fail Damage.malformed }
+  if not file.is_complete() or tree.has_cycle(file.topics) { fail Damage.malformed }
   file
 }
 
 // States the round trip, for the prover. The program never calls this.
 pub fn reads_back(file: HelpFile) -> Bool {
   require file.is_complete()
+  proved require tree.is_acyclic(file.topics)
   claim succeeds and result
 
   stored = encode(file)
   prove every other: HelpFile {
-    if other == file { other.is_complete() }
+    if other == file { other.is_complete() and tree.is_acyclic(other.topics) }
   } by {
     equal_is_complete(file, other)
+    equal_is_acyclic(file.topics, other.topics)
   }
 
   decode(stored) == file
@@ -125,4 +128,13 @@ proof fn equal_is_complete(a: HelpFile, b: HelpFile) {
   prove every id: Text { a.topics.has(id) == b.topics.has(id) }
   prove every _, page in b.topics { b.has_all_for(page) }
   prove every _, notice in b.warnings { b.has_linked_topics(notice.blocks) }
+}
+
+proof fn equal_is_acyclic(a: Map<Text, Page>, b: Map<Text, Page>) {
+  claim if a == b and tree.is_acyclic(a) { tree.is_acyclic(b) }
+
+  if a != b { return }
+  prove every ids: List<Text> {
+    if tree.is_endless(ids, b) { tree.is_endless(ids, a) }
+  }
 }

@@ -47,3 +47,9 @@ test "a file that refers to what it doesn't have is refused, even with the right
 
   expect decode(encode(file)) fails :malformed
 }
+
+test "a file whose parents form a cycle is refused, even with the right checksum" {
+  var file = sample()
+  file.topics["z"].parent = each("z", "a")
+  expect decode(encode(file)) fails :malformed
+}

@@ -116,6 +116,26 @@ test "a forged file can't control the terminal" with scenarios {
   })
 }
 
+test "no command accepts a file whose parents form a cycle" with scenarios {
+  var file = samples.file_of("@topic aa: A\n@button 1\n@topic bb: B\n@topic cc: C\n@under bb")
+  file.topics["bb"].parent = "cc"
+  with_tool(() => {
+    write_file("f", help_file.encode(file))
+    for command in [
+      "contents f",
+      "show f aa",
+      "press f 1",
+      "index f",
+      "buttons f",
+      "check f f",
+      "build header --shipped f",
+    ] {
+      expect run_command(command)
+        == CommandResult { exit_code: 2, stderr: "helpc: f: its contents are malformed\n" }
+    }
+  })
+}
+
 test "index displays every term, or those that match" with scenarios {
   with_tool(() => {
     expect run_command("build --first-edition header topics --out v1").exit_code == 0

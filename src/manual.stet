@@ -56,6 +56,17 @@ pub fn Manual.includes_warning(self, id: Str, model: Str) -> Bool {
   @warnings.get(id) is some(warning) and warning.models.has(model)
 }
 
+// Following the @under lines from any topic comes to an end.
+pub spec fn is_acyclic(topics: Map<Text, Topic>) -> Bool {
+  every ids: List<Text> {
+    if is_endless(ids, topics) { ids.is_empty() }
+  }
+}
+
+pub spec fn is_endless(ids: [Text], topics: Map<Text, Topic>) -> Bool {
+  every id in ids { topics.get(id)?.parent is some(parent) and ids.has(parent) }
+}
+
 // A line of the manual's source.
 pub data Place { file: Text, line: Int }
 

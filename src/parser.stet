@@ -1,5 +1,5 @@
 // Reads the manual's source files, and reports every line that it can't make sense of.
-import ./manual { Manual, Mistake, Models, Place }
+import ./manual { Manual, Mistake, Models, Place, Topic }
 import ./section { Kind, Section }
 import ./syntax { Invalid }
 
@@ -9,6 +9,7 @@ pub data Unreadable { mistakes: List<Mistake> }
 // The sources are read in order, as one manual.
 pub fn parse(sources: [Source]) -> Manual {
   require not sources.is_empty()
+  claim if succeeds { manual.is_acyclic(result.topics) }
 
   var parser = Parser {}
   for source in sources { parser.read_source(source) }
@@ -27,6 +28,15 @@ type Parser {
   section: Section? = none,
   section_id: Text? = none,
   mistakes: List<Mistake> = [],
+}
+  // A topic is new and its parent isn't, so adding it can't close a cycle.
+  claim manual.is_acyclic(@manual.topics)
+  claim every _, topic in @manual.topics { is_known(topic.parent, @manual.topics) }
+  claim @section is not some(open) or is_known(open.topic.parent, @manual.topics)
+  claim @section_id is not some(id) or not @manual.topics.has(id)
+
+spec fn is_known(parent: Text?, topics: Map<Text, Topic>) -> Bool {
+  parent is not some(id) or topics.has(id)
 }
 
 fn Parser.read_source(edit self, source: Source) {
@@ -120,7 +130,10 @@ fn Parser.end_section(edit self) {
   for place in section.unclosed_branches() { @report(place, "this @if has no @end") }
   id = @section_id.take() else return
   match section.kind {
-    :topic | :procedure => @manual.topics[id] = section.into_topic()
+    :topic | :procedure => {
+      @manual.topics[id] = section.into_topic()
+      proof new_leaf_adds_no_cycle(old @manual.topics, @manual.topics, id)
+    }
     :warning => @manual.warnings[id] = section.into_warning()
   }
 }
@@ -128,4 +141,19 @@ fn Parser.end_section(edit self) {
 fn Parser.end_block(edit self) {
   edit section = @section else return
   section.end_block() catch mistake { @mistakes.push(mistake) }
+}
+
+proof fn new_leaf_adds_no_cycle(was: Map<Text, Topic>, now: Map<Text, Topic>, leaf: Text) {
+  require manual.is_acyclic(was)
+  require every id, topic in now {
+    topic.parent != leaf and (id == leaf or was.get(id)?.parent == topic.parent)
+  }
+
+  claim manual.is_acyclic(now)
+
+  prove every ids: List<Text> {
+    if manual.is_endless(ids, now) { ids.is_empty() }
+  } by {
+    prove manual.is_endless(ids.filter(id => id != leaf), was)
+  }
 }

@@ -7,7 +7,7 @@ pub type Kind = topic | procedure | warning
 
 pub type Section {
   pub readonly kind: Kind,
-  topic: Topic,  // A warning is read as a topic with fewer parts.
+  pub readonly topic: Topic,  // A warning is read as a topic with fewer parts.
   all_models: Models,
   condition: Condition? = none,  // From the @for line.
   branches: List<Branch> = [],   // The @if lines that are open, outermost first.
