@@ -2,6 +2,7 @@
 import unicode
 import unicode/wrapping
 import ./help_file { Block, HelpFile, IndexEntry, Notice, Page, Span }
+import ./tree
 
 const page_width = 80
 const warning_margin = "! "
@@ -73,14 +74,9 @@ fn subtopics(file: HelpFile, id: Str) -> List<Text> {
 }
 
 pub fn contents(file: HelpFile) -> List<Text> {
-  var children = Map<Text?, List<Text>>()
-  for id, page in file.topics { children.get_or_insert(page.parent, []).push(id) }
-
   var lines: List<Text> = ["{file.manual}, edition {file.edition}, for the {file.model_name}", ""]
-  var pending = (children.get(none) else []).reversed().map(id => (id, 0))
-  while pending.pop() is some((id, depth)) {
+  for id, depth in tree.outline(file.topics) {
     lines.push("  ".repeat(depth) + reference(file, id))
-    for _, child in reverse (children.get(id) else []) { pending.push((child, depth + 1)) }
   }
 
   lines

@@ -1,6 +1,6 @@
 import ./samples { file_of }
 
-const tree = """
+const nested = """
   @topic use: Use
   @topic care: Care
   @topic milk: Milk
@@ -13,7 +13,7 @@ const tree = """
   """
 
 test "the contents are a tree, with siblings in the manual's order" {
-  expect contents(file_of(tree, "duo")) == [
+  expect contents(file_of(nested, "duo")) == [
     "Coffee, edition 1, for the Duo",
     "",
     "Use [use]",
@@ -25,9 +25,9 @@ test "the contents are a tree, with siblings in the manual's order" {
 }
 
 test "a topic names its parent and its children" {
-  expect topic(file_of(tree, "duo"), "milk")
+  expect topic(file_of(nested, "duo"), "milk")
     == ["Milk", "====", "In: Use [use]", "", "In this section:", "  Wand [wand]"]
-  expect topic(file_of(tree, "solo"), "milk") == ["Milk", "====", "In: Use [use]"]
+  expect topic(file_of(nested, "solo"), "milk") == ["Milk", "====", "In: Use [use]"]
 }
 
 test "steps are numbered for the model, and go on after a paragraph" {

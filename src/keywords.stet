@@ -2,30 +2,103 @@
 import text_search
 import unicode
 import ./help_file { IndexEntry }
-import ./manual { Manual, selected }
+import ./manual { Conditional, Manual, Topic }
+
+type EntriesByKey = Map<Text, IndexEntry>
 
 // Terms that differ only in case share an entry, under the first spelling.
 pub fn index(source: Manual, model: Str) -> List<IndexEntry> {
-  claim every entry in result { is_included(entry, source, model) }
+  claim is_index_of(result, source, model)
 
-  var entries = Map<Text, IndexEntry>()
+  var entries = EntriesByKey()
   for id, topic in source.topics {
-    invariant every _, entry in entries { is_included(entry, source, model) }
-
-    if not topic.models.has(model) { continue }
-    for term in selected(topic.index_terms, model) {
-      invariant every _, entry in entries { is_included(entry, source, model) }
-
-      edit entry = entries.get_or_insert(unicode.name_key(term), IndexEntry { term, topics: [] })
-      if entry.topics.last() != id { entry.topics.push(id) }
+    invariant are_declared(entries, source, model)
+    invariant every done, earlier in source.topics {
+      _rest.has(done) or not earlier.models.has(model) or lists_terms(entries, done, earlier, model)
     }
+
+    if topic.models.has(model) { add_terms(edit entries, id, topic, model) }
   }
 
   entries.values().sorted_by(entry => text_search.fold(entry.term))
 }
 
-spec fn is_included(entry: IndexEntry, source: Manual, model: Str) -> Bool {
-  every id in entry.topics { source.includes(id, model) }
+fn add_terms(edit entries: EntriesByKey, id: Str, topic: Topic, model: Str) {
+  claim lists_terms(entries, id, topic, model)
+  claim if are_keyed(old entries) { are_keyed(entries) }
+  claim every key: Text {
+    every other: Text {
+      lists(entries, key, other)
+        == (lists(old entries, key, other)
+          or (other == id and has_term(topic.index_terms, key, model)))
+    }
+  }
+
+  for at, line in topic.index_terms {
+    invariant if are_keyed(old entries) { are_keyed(entries) }
+    invariant every key: Text {
+      every other: Text {
+        lists(entries, key, other)
+          == (lists(old entries, key, other)
+            or (other == id and has_term(topic.index_terms[..at], key, model)))
+      }
+    }
+
+    if not line.models.has(model) { continue }
+    term = line.value
+    edit entry = entries.get_or_insert(unicode.name_key(term), IndexEntry { term, topics: [] })
+    if entry.topics.last() != id { entry.topics.push(id) }
+  }
+}
+
+spec fn are_keyed(entries: EntriesByKey) -> Bool {
+  every key, entry in entries { key == unicode.name_key(entry.term) }
+}
+
+spec fn are_declared(entries: EntriesByKey, source: Manual, model: Str) -> Bool {
+  are_keyed(entries) and every key: Text {
+    every id: Text {
+      if lists(entries, key, id) { is_declared(key, id, source, model) }
+    }
+  }
+}
+
+spec fn lists(entries: EntriesByKey, key: Str, id: Str) -> Bool {
+  entries.get(key) is some(entry) and entry.topics.has(id)
+}
+
+spec fn lists_terms(entries: EntriesByKey, id: Str, topic: Topic, model: Str) -> Bool {
+  every line in topic.index_terms {
+    if line.models.has(model) { lists(entries, unicode.name_key(line.value), id) }
+  }
+}
+
+// The index lists a topic under a term just when an @index line for the model says so.
+pub spec fn is_index_of(entries: [IndexEntry], source: Manual, model: Str) -> Bool {
+  (every entry in entries {
+    every id in entry.topics { is_declared(unicode.name_key(entry.term), id, source, model) }
+  })
+    and every id, topic in source.topics {
+      every line in topic.index_terms {
+        if topic.models.has(model) and line.models.has(model) {
+          any entry in entries {
+            unicode.name_key(entry.term) == unicode.name_key(line.value) and entry.topics.has(id)
+          }
+        }
+      }
+    }
+}
+
+spec fn is_declared(key: Str, id: Str, source: Manual, model: Str) -> Bool {
+  source.topics.get(id) is some(topic)
+    and topic.models.has(model)
+    and has_term(topic.index_terms, key, model)
+}
+
+spec fn has_term(lines: [Conditional<Text>], key: Str, model: Str) -> Bool {
+  any line in lines {
+    line.models.has(model) and unicode.name_key(line.value) == key
+  }
 }
 
 // Returns the entries whose terms contain the text, whatever their case and accents.

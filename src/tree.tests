@@ -25,6 +25,12 @@ test "a cycle is found just when a topic can't reach the top, however four topic
   expect has_cycle(pages_under(parents)) == [0, 1, 2, 3].any(id => depth_of(id, parents) is none)
 }
 
+test "the outline has each topic that reaches the top, at its depth" {
+  parents = [each(-1..4), each(-1..4), each(-1..4), each(-1..4)]
+  depths = outline(pages_under(parents))
+  for id in 0..4 { expect depths.get("{id}") == depth_of(id, parents) }
+}
+
 test "a very deep tree is told from a very long cycle, in either order" {
   size = 20_000
   step = each(1, size - 1)
