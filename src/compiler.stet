@@ -12,27 +12,9 @@ pub data Refused { mistakes: List<Mistake> }
 // `shipped` is the button table of the model's last edition, and is empty for its first.
 pub fn compile(source: Manual, model: Str, shipped: buttons.Table) -> HelpFile {
   require source.models.has(model)
-
-  // The file has the topics that apply to its model, and no others.
   claim if succeeds {
-    every id: Text {
-      result.topics.has(id) == (source.topics.get(id) is some(topic) and topic.models.has(model))
-    }
+    result.model == model and is_compiled_from(result, source, shipped)
   }
-
-  claim if succeeds { result.model == model and result.is_complete() }
-  claim if succeeds and manual.is_acyclic(source.topics) { tree.is_acyclic(result.topics) }
-  claim if succeeds { has_own_text(result, source, model) }
-  claim if succeeds { buttons.has_declared(result.buttons, source, model) }
-  claim if succeeds { has_required_warnings(result, source, model) }
-  claim if succeeds {
-    every number, was in shipped {
-      stability.is_kept(result.buttons, number, was, source, model)
-    }
-  }
-
-  claim if succeeds { stability.remembers_all(result.buttons, shipped) }
-  claim if succeeds { invents_no_button_or_move(result, source, model, shipped) }
 
   var mistakes = List<Mistake>()
   topics = pages(source, model, edit mistakes)
@@ -45,7 +27,7 @@ pub fn compile(source: Manual, model: Str, shipped: buttons.Table) -> HelpFile {
   listed = buttons.declared(source, model, edit mistakes)
   button_table = stability.carry_forward(shipped, listed, stand_ins, source, model, edit mistakes)
   if not mistakes.is_empty() { fail Refused { mistakes } }
-  HelpFile {
+  file = HelpFile {
     manual: source.title,
     edition: source.edition,
     model,
@@ -56,6 +38,46 @@ pub fn compile(source: Manual, model: Str, shipped: buttons.Table) -> HelpFile {
     buttons: button_table,
     replacements: stand_ins,
   }
+
+  // These are much quicker to prove one at a time.
+  prove has_own_text(file, source, model)
+  prove file.is_complete()
+  proof own_text_has_warnings(file, source, model)
+  prove keeps_shipped_buttons(file, source, model, shipped)
+  prove invents_no_button_or_move(file, source, model, shipped)
+  file
+}
+
+// All that's promised of a model's file.
+pub spec fn is_compiled_from(file: HelpFile, source: Manual, shipped: buttons.Table) -> Bool {
+  opaque
+  model = file.model
+  has_own_topics(file, source, model)
+    and has_own_text(file, source, model)
+    and has_required_warnings(file, source, model)
+    and file.is_complete()
+    and (tree.is_acyclic(file.topics) or not manual.is_acyclic(source.topics))
+    and keywords.is_index_of(file.index, source, model)
+    and buttons.has_declared(file.buttons, source, model)
+    and keeps_shipped_buttons(file, source, model, shipped)
+    and invents_no_button_or_move(file, source, model, shipped)
+}
+
+// The file has the topics that apply to its model, and no others.
+spec fn has_own_topics(file: HelpFile, source: Manual, model: Str) -> Bool {
+  every id: Text {
+    file.topics.has(id) == (source.topics.get(id) is some(topic) and topic.models.has(model))
+  }
+}
+
+spec fn keeps_shipped_buttons(
+  file: HelpFile,
+  source: Manual,
+  model: Str,
+  shipped: buttons.Table,
+) -> Bool {
+  stability.remembers_all(file.buttons, shipped)
+    and every number, was in shipped { stability.is_kept(file.buttons, number, was, source, model) }
 }
 
 spec fn invents_no_button_or_move(
@@ -102,6 +124,11 @@ spec fn has_required_warnings(file: HelpFile, source: Manual, model: Str) -> Boo
       }
     }
   }
+}
+
+proof fn own_text_has_warnings(file: HelpFile, source: Manual, model: Str) {
+  require has_own_topics(file, source, model), has_own_text(file, source, model), file.is_complete()
+  claim has_required_warnings(file, source, model)
 }
 
 spec fn is_notice_of(notice: Notice, id: Str, source: Manual, model: Str) -> Bool {

@@ -31,14 +31,14 @@ pub fn check_baseline(source: Manual, shipped: Shipped, new_models: [Text]) {
 }
 
 pub fn compile(source: Manual, shipped: Shipped) -> List<HelpFile> {
-  claim if succeeds {
-    every file in result { keeps_shipped(file, shipped, source) }
-  }
-
-  claim if succeeds { result.size == source.models.size }
+  claim if succeeds { is_edition_of(result, source, shipped) }
 
   var files = List<HelpFile>(), models_by_mistake = Map<Mistake, List<Text>>()
-  for model, _ in source.models {
+  models = source.models.keys()
+  for at, model in models {
+    invariant files.size <= at
+    invariant if files.size == at { files.map(file => file.model) == models[..at] }
+
     shipped_buttons = shipped.get(model)?.buttons else Map()
     file = compiler.compile(source, model, shipped_buttons) catch Refused(refused) {
       for mistake in refused.mistakes {
@@ -55,13 +55,10 @@ pub fn compile(source: Manual, shipped: Shipped) -> List<HelpFile> {
   files
 }
 
-spec fn keeps_shipped(file: HelpFile, shipped: Shipped, source: Manual) -> Bool {
-  if shipped.get(file.model) is some(last) {
-    every number, was in last.buttons {
-      stability.is_kept(file.buttons, number, was, source, file.model)
-    }
-  } else {
-    true
+// Each model has one file, which was compiled against that same model's shipped buttons.
+pub spec fn is_edition_of(files: [HelpFile], source: Manual, shipped: Shipped) -> Bool {
+  files.map(file => file.model) == source.models.keys() and every file in files {
+    compiler.is_compiled_from(file, source, shipped.get(file.model)?.buttons else Map())
   }
 }
 

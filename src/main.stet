@@ -10,10 +10,18 @@ import ./help_file { ButtonNumber }
 import ./keywords
 import ./parser { Source, Unreadable }
 import ./storage { Unusable }
+import ./tree
 
 // All that's ever written is an edition that compiled for every model.
 claim before storage.save_edition(_, files) {
-  last edition.compile returned built and built == files
+  last edition.compile(source, shipped) returned built
+    and identical(built, files)
+    and edition.is_edition_of(files, source, shipped)
+}
+
+// No file is written that a reader would refuse.
+claim before storage.save_edition(_, files) {
+  every file in files { file.is_complete() and tree.is_acyclic(file.topics) }
 }
 
 claim never uses files except [files.read, storage.save_edition]
