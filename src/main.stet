@@ -24,6 +24,32 @@ claim before storage.save_edition(_, files) {
   every file in files { file.is_complete() and tree.is_acyclic(file.topics) }
 }
 
+// The edition that's compiled against is the one that was read from --shipped, and it has a file
+// for every model that wasn't named as new. Only --first-edition goes without one.
+claim before edition.compile(source, shipped) {
+  last cli.read<Command> returned :build(_, options)
+    and if options.shipped is some(folder) {
+      last storage.read_edition(path) returned found
+        and path == folder.path()
+        and identical(found, shipped)
+        and every model, _ in source.models { shipped.has(model) != options.new_models.has(model) }
+    } else {
+      options.first_edition and shipped.is_empty()
+    }
+}
+
+// The editions that are compared are the ones on the command line, in that order.
+claim before comparison.compare(shipped, new, discontinued) {
+  last cli.read<Command> returned :check(shipped_file, new_file, options)
+    and (any storage.read_edition(path) returned found {
+      path == shipped_file.path() and identical(found, shipped)
+    })
+    and (any storage.read_edition(path) returned found {
+      path == new_file.path() and identical(found, new)
+    })
+    and discontinued == options.discontinued
+}
+
 claim never uses files except [files.read, storage.save_edition]
 
 // Compiles a manual into a help file for each machine model.
@@ -61,6 +87,13 @@ Build is cli.Cli {
 type NotFound { what: Text }
 
 fn main() -> u8 {
+  // A check only exits with 0 if it found no fault.
+  claim if result == 0 {
+    after cli.read<Command> returned :check(_, _, _) {
+      last comparison.compare returned findings and findings.faults.is_empty()
+    }
+  }
+
   command = cli.read<Command>("helpc") catch e { return cli.report(e) }
   run(command) catch e {
     return match e {

@@ -221,6 +221,15 @@ test "a shipped file that's missing, damaged or another model's stops the build"
   })
 }
 
+test "other files in a shipped folder are ignored" with scenarios {
+  with_tool(() => {
+    ship_first_edition()
+    for name in ["._solo.hlp", "solo.hlp.bak", "notes"] { write_file("v1/{name}", "Not help.") }
+    expect run_command("build header topics --shipped v1 --out v2").exit_code == 0
+    expect read_file_bytes("v2/duo.hlp") == read_file_bytes("v1/duo.hlp")
+  })
+}
+
 test "a model that has left the manual is pointed out" with scenarios {
   with_tool(() => {
     ship_first_edition()

@@ -3,6 +3,7 @@ import file_trees
 import io
 import system
 import ./help_file { HelpFile }
+import ./tree
 
 pub data Unusable { message: Text }
 
@@ -11,12 +12,26 @@ pub fn read_source(path: Path) -> Text {
 }
 
 pub fn read_help_file(path: Path) -> HelpFile {
+  claim if succeeds { result.is_complete() and tree.is_acyclic(result.topics) }
+  claim if succeeds {
+    last io.read(from, _) returned contents
+      and from == path
+      and identical(help_file.decode(contents), result)
+  }
+
   stored = io.read(path) catch e { fail Unusable { message: "{e.unquoted()}" } }
   help_file.decode(stored) catch damage { fail Unusable { message: "{path}: {damage.message}" } }
 }
 
 // Returns help files by model, from a folder of them or from a single file.
 pub fn read_edition(path: Path) -> Map<Text, HelpFile> {
+  claim if succeeds {
+    not result.is_empty() and every model, file in result { file.model == model }
+  }
+
+  // A damaged file is never skipped.
+  claim if succeeds { read_help_file never failed }
+
   names = io.list_names(path) catch e {
     if e.reason is not :not_folder { fail Unusable { message: "{e.unquoted()}" } }
     file = read_help_file(path)
@@ -47,9 +62,9 @@ pub fn file_name(model: Str) -> Text { "{model}{extension}" }
 // the only record of what was shipped.
 pub fn save_edition(folder: Path, files: [HelpFile]) {
   options = system.TreeOptions { max_total_bytes: Size.largest(), mode: 0o666 }
-  file_trees.save_tree_with(folder, options, (edit tree) => {
+  file_trees.save_tree_with(folder, options, (edit writer) => {
     for file in files {
-      tree.add_file(file_name(file.model), fill: add => add(help_file.encode(file)))
+      writer.add_file(file_name(file.model), fill: add => add(help_file.encode(file)))
     }
   }) catch e {
     fail Unusable { message: "can't create {folder}: {e.text()}" }
