@@ -9,10 +9,46 @@ const warning_margin = "! "
 
 pub fn topic(file: HelpFile, id: Str) -> List<Text> {
   require file.is_complete(), file.topics.has(id)
+  spec shown = file.topics[id]
+  spec top = heading(file, shown)
+  spec text = body(file, shown.blocks, page_width) + subtopics(file, id)
+  spec text_at = result.size - text.size
+
+  // Above the topic's text there's just its heading, and then lines that are marked as warnings.
+  claim top.size <= text_at and result[..top.size] == top and result[text_at..] == text
+  claim every line in result[top.size..text_at] { line.is_empty() or line.starts_with("!") }
+
+  // Those have the title and all the text of every warning that it requires.
+  claim every required in shown.warnings {
+    shows_notice(result[top.size..text_at], file, file.warnings[required])
+  }
 
   page = file.topics[id]
   warnings = page.warnings.flat_map(required => warning(file, file.warnings[required]))
   heading(file, page) + warnings + body(file, page.blocks, page_width) + subtopics(file, id)
+}
+
+spec fn shows_notice(lines: [Text], file: HelpFile, notice: Notice) -> Bool {
+  shows(lines, notice.title) and shows_blocks(lines, file, notice.blocks)
+}
+
+spec fn shows_blocks(lines: [Text], file: HelpFile, blocks: [Block]) -> Bool {
+  every block in blocks {
+    block_text(file, block) returns _ and shows(lines, block_text(file, block))
+  }
+}
+
+// Once the text is wrapped, each of its rows ends one of the lines.
+spec fn shows(lines: [Text], text: Str) -> Bool {
+  any width: Int {
+    rows_of(text, width) returns _ and has_rows(lines, rows_of(text, width))
+  }
+}
+
+spec fn has_rows(lines: [Text], rows: [Text]) -> Bool {
+  every row in rows {
+    any line in lines { line.ends_with(row) }
+  }
 }
 
 fn heading(file: HelpFile, page: Page) -> List<Text> {
@@ -22,15 +58,22 @@ fn heading(file: HelpFile, page: Page) -> List<Text> {
 }
 
 fn warning(file: HelpFile, notice: Notice) -> List<Text> {
+  claim shows_notice(result, file, notice)
+  claim every line in result { line.is_empty() or line.starts_with("!") }
+
   width = page_width - warning_margin.size
   lines = wrap("WARNING: ", notice.title, width) + body(file, notice.blocks, width)
-  [""] + lines.map(line => "{(warning_margin + line).trim_end()}")
+  [""] + lines.map(line => if line.is_empty() { "!" } else { warning_margin + line })
 }
 
 // Steps are numbered here, since each model may have different ones.
 fn body(file: HelpFile, blocks: [Block], width: Int) -> List<Text> {
+  claim shows_blocks(result, file, blocks)
+
   var lines = List<Text>(), steps = 0
   for at, block in blocks {
+    invariant shows_blocks(lines, file, blocks[..at])
+
     is_in_list = at > 0 and block.kind is not :paragraph and blocks[at - 1].kind is not :paragraph
     if not is_in_list { lines.push("") }
     if block.kind is :step { steps += 1 }
@@ -40,13 +83,21 @@ fn body(file: HelpFile, blocks: [Block], width: Int) -> List<Text> {
       :item => "  - "
     }
 
-    lines.append(wrap(marker, block.spans.map(span => span_text(file, span)).join(""), width))
+    lines.append(wrap(marker, block_text(file, block), width))
   }
 
   lines
 }
 
+fn block_text(file: HelpFile, block: Block) -> Text {
+  claim result.bytes == block.spans.flat_map(span => span_text(file, span).bytes)
+
+  block.spans.map(span => span_text(file, span)).join("")
+}
+
 fn span_text(file: HelpFile, span: Span) -> Text {
+  claim if span is :words(words) { result == words }
+
   match span {
     :words(words) => words
     :link(id, some(label)) => "{label} [{id}]"
@@ -55,14 +106,21 @@ fn span_text(file: HelpFile, span: Span) -> Text {
 }
 
 fn wrap(marker: Str, text: Str, width: Int) -> List<Text> {
-  rows =
-    wrapping.at_spaces(text, F64(width - marker.size), word => F64(unicode.display_width(word)))
+  claim shows(result, text)
+
+  rows = rows_of(text, width - marker.size)
   var lines = List<Text>()
   for at, row in rows {
+    invariant has_rows(lines, rows[..at])
+
     lines.push(if at == 0 { "{marker}{row}" } else { " ".repeat(marker.size) + row })
   }
 
   lines
+}
+
+fn rows_of(text: Str, width: Int) -> List<Text> {
+  wrapping.at_spaces(text, F64(width), word => F64(unicode.display_width(word)))
 }
 
 fn subtopics(file: HelpFile, id: Str) -> List<Text> {

@@ -85,3 +85,22 @@ test "buttons are listed in the order of their numbers" {
   expect buttons(file_of("@topic a: A\n@button 100\n@button 9")) == ["  9  A [a]", "100  A [a]"]
   expect buttons(file_of("")) == []
 }
+
+type WordSize = Int where 1 <= it <= 90
+
+// The claims stop at the library that wraps text.
+test "wrapping keeps every word of a warning, in order and inside its margin" (
+  sizes: List<WordSize>,
+) {
+  text = (["Stop"] + sizes.map(size => "é".repeat(size))).join(" ")
+  file =
+    file_of("@warning w: {text}\n{text}\n@item {text}\n@procedure p: P\n@step Go.\n@requires w")
+  lines = topic(file, "p")
+  expect lines[..3] == ["P", "=", ""] and lines.last_items(2) == ["", " 1. Go."]
+
+  marked = lines[3..lines.size - 2]
+  expect marked.all(line => line.starts_with("!"))
+  expect marked.map(line => line[1..]).join(" ").words().list().join(" ")
+    == "WARNING: {text} {text} - {text}"
+  if sizes.all(size => size <= 60) { expect marked.all(line => line.char_count() <= 80) }
+}

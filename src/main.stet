@@ -52,6 +52,9 @@ claim before comparison.compare(shipped, new, discontinued) {
 
 claim never uses files except [files.read, storage.save_edition]
 
+// A topic's text is only laid out along with its warnings.
+claim never uses display.span_text except [display.topic]
+
 // Compiles a manual into a help file for each machine model.
 type Command =
   | build(sources: Sources, Build)  // compile the manual's source files, in the order given
@@ -160,6 +163,12 @@ fn check(shipped_path: Path, new_path: Path, options: Check) {
 }
 
 fn show(path: Path, topic: Str) {
+  claim if succeeds {
+    last storage.read_help_file(from) returned file
+      and from == path
+      and io.printed() == output_of(display.topic(file, topic))
+  }
+
   file = storage.read_help_file(path)
   if file.replacements.get(topic) is some(replacement) {
     fail NotFound { what: "topic '{topic}', which is replaced by '{replacement}'" }
@@ -170,6 +179,13 @@ fn show(path: Path, topic: Str) {
 }
 
 fn press(path: Path, number: ButtonNumber) {
+  claim if succeeds {
+    last storage.read_help_file(from) returned file
+      and from == path
+      and file.buttons.get(number) is some(pressed)
+      and io.printed() == output_of(display.topic(file, pressed.topic))
+  }
+
   file = storage.read_help_file(path)
   button = file.buttons.get(number) else fail NotFound { what: "button {number}" }
   print(display.topic(file, button.topic))
@@ -185,7 +201,13 @@ fn index(path: Path, word: Text?) {
 
 // A help file may come from anywhere, so its text mustn't be able to control the terminal.
 fn print(lines: [Text]) {
+  claim io.printed() == output_of(lines)
+
   for line in lines { Console.print(printf.replace_control_chars(line)) }
+}
+
+spec fn output_of(lines: [Text]) -> [u8] {
+  lines.flat_map(line => printf.replace_control_chars(line).bytes + ['\n'])
 }
 
 fn report(exit_code: u8, lines: [Text]) -> u8 {

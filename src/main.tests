@@ -160,6 +160,30 @@ test "press displays the topic that a button opens" with scenarios {
   })
 }
 
+test "show and press print every warning before the steps" with scenarios {
+  with_tool(() => {
+    write_file(
+      "more",
+      """
+        @procedure open: Open
+        @step Lift.
+        @button 1
+        @requires live hot
+        @warning hot: Hot
+        Let it cool.
+        @warning live: Live
+        Unplug it.
+        """,
+    )
+    expect run_command("build --first-edition header more --out v1").exit_code == 0
+    for command in ["show v1/solo.hlp open", "press v1/solo.hlp 1"] {
+      expect run_command(command) == CommandResult {
+        stdout: "Open\n====\n\n! WARNING: Live\n!\n! Unplug it.\n\n! WARNING: Hot\n!\n! Let it cool.\n\n 1. Lift.\n",
+      }
+    }
+  })
+}
+
 test "show names the replacement of a topic that's gone" with scenarios {
   with_tool(() => {
     write_file("more", "@topic jug: Milk jug\n@replaces wand")
