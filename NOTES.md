@@ -34,6 +34,8 @@
 - Topics and warnings share one set of ids. No id begins with a hyphen, and no model is called `not`.
 - A topic or warning ends with its source file. Control characters in a source, apart from tabs, are
   mistakes.
+- No-break spaces, zero-width spaces and marks of text direction at the start of a line don't stop it
+  from being blank, a comment or a directive. In a line of text they're kept.
 - A mistake in a link is reported at the first line of its paragraph, step or item.
 - Index terms that differ only in case share an entry. Sorting and searching ignore case and accents.
 - Text is wrapped at spaces to 80 columns. Control characters and marks of text direction are

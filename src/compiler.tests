@@ -72,3 +72,9 @@ test "a required warning that's excluded, empty or unknown, or has a broken link
   expect refusals("{warned}\nSee [[x]].", "duo") == ["m:10: the linked topic 'x' doesn't exist"]
   expect refusals("@procedure p: P\n@requires p") == ["m:2: the required warning 'p' doesn't exist"]
 }
+
+test "no-break spaces neither hide a @requires line nor count as a warning's text" {
+  procedure = "@procedure p: P\n\u{a0}\u{a0}@requires w\n@step Go.\n@warning w: W"
+  expect file_of("{procedure}\nHot.").topics["p"].warnings == ["w"]
+  expect refusals("{procedure}\n\u{a0}") == ["m:4: the warning 'w' has no text"]
+}

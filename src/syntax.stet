@@ -14,11 +14,29 @@ pub fn read_line(source: Str) -> Line {
   }
 
   line = source.words().list().join(" ")
-  if line.is_empty() { return :blank }
-  if line.starts_with("//") { return :comment }
-  directive = line.strip_prefix("@") else return :text(line)
+  visible = from_first_visible(line)
+  if visible.is_empty() { return :blank }
+  if visible.starts_with("//") { return :comment }
+  directive = visible.strip_prefix("@") else return :text(line)
   (name, argument) = directive.cut(' ')
   :directive(name, argument else "")
+}
+
+// Pasted text often has no-break spaces and the like. They mustn't turn a @requires line into text,
+// or pass for the text of a warning.
+fn from_first_visible(line: Str) -> Str {
+  var at = 0
+  for c in line.chars {
+    if not c.is_space() and not is_zero_width(c) { break }
+    at += c.utf8_size()
+  }
+
+  line[at..]
+}
+
+// The soft hyphen, zero-width spaces and joiners, marks of text direction and the byte-order mark.
+fn is_zero_width(c: Char) -> Bool {
+  Int(c) is 0xad | 0x61c | 0x200b..=0x200f | 0x202a..=0x202e | 0x2060..=0x2069 | 0xfeff
 }
 
 fn is_control(c: Char) -> Bool { Int(c) is 0..=0x1f | 0x7f..=0x9f }

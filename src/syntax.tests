@@ -6,6 +6,14 @@ test "a line is blank, a comment, text or a directive, however it's indented" {
   expect read_line("@end") == :directive("end", "")
 }
 
+test "characters that can't be seen don't change what kind of line it is" {
+  unseen = each("\u{a0}", "\u{a0} \u{a0}", "\u{3000}", "\u{200b}", "\u{200e}", "\u{feff}")
+  expect read_line(unseen) == :blank
+  expect read_line("{unseen}// to do") == :comment
+  expect read_line("{unseen}@requires hot") == :directive("requires", "hot")
+  expect read_line("{unseen}10\u{a0}mm") == :text("{unseen}10\u{a0}mm")
+}
+
 test "a control character is refused" {
   expect read_line(each("a\u{1b}[2J", "a\rb", "\u{9b}")) fails Invalid { .. }
 }
