@@ -44,37 +44,68 @@ test "each model either has a shipped file or is said to be new" {
 type Machine = solo | duo | pro
 type Subject = a | b | c
 type Number = Int where 1 <= it <= 2
-type Scope = everywhere | only_solo | not_solo | nowhere
+type Scope = everywhere | only_solo | not_solo | not_pro | nowhere
+type Hazard = hot | live
+
+// Where a line stands in relation to an @if. Each clause is nested in those that are still open.
+type Clause = in_if(Scope) | in_else(Scope) | after_end(Scope)
+type Clauses = List<Clause> where it.size <= 3
 
 type Edit =
   | set_scope(Subject, Scope)
   | retire(Subject, Scope, heir: Subject)
-  | set_warning_scope(Scope)
-  | add(Subject, Scope, Part)
+  | set_warning_scope(Hazard, Scope)
+  | rewrite_warning(Hazard, Sentence, Sentence?)
+  | add(Subject, Clauses, Part)
   | clear(Subject)
 
 type Part =
   | button(Number, taken_from: Subject?)
   | replaces(Subject)
   | link(Subject)
-  | warning
+  | warning(Hazard)
   | term
 
-type Placed { subject: Subject, scope: Scope, part: Part }
-type Draft { scopes: Map<Subject, Scope>, warning_scope: Scope, parts: List<Placed> }
+type Placed { subject: Subject, clauses: Clauses, part: Part }
+type Sentence { clauses: Clauses = [], link: Subject? = none }
+type Caution { scope: Scope = :everywhere, sentences: List<Sentence> = [Sentence {}] }
+type Draft { scopes: Map<Subject, Scope>, cautions: Map<Hazard, Caution>, parts: List<Placed> }
 type Opens = Map<Int, Subject>
 
 table is_in(machine: Machine, scope: Scope) -> Bool {
-  _            | :everywhere => true
-  :solo        | :only_solo  => true
-  :duo or :pro | :not_solo   => true
-  _            | _           => false
+  _             | :everywhere => true
+  :solo         | :only_solo  => true
+  :duo or :pro  | :not_solo   => true
+  :solo or :duo | :not_pro    => true
+  _             | _           => false
+}
+
+fn meets(machine: Machine, clauses: [Clause]) -> Bool {
+  clauses.all(clause => match clause {
+    :in_if(scope) => is_in(machine, scope)
+    :in_else(scope) => not is_in(machine, scope)
+    :after_end(_) => true
+  })
+}
+
+fn enclosed(line: Str, clauses: [Clause]) -> Text {
+  var text = "{line}\n\n"
+  for _, clause in reverse clauses {
+    text = match clause {
+      :in_if(scope) => "@if {condition(scope)}\n{text}@end\n"
+      :in_else(scope) => "@if {condition(scope)}\n@else\n{text}@end\n"
+      :after_end(scope) => "@if {condition(scope)}\n@else\n@end\n{text}"
+    }
+  }
+
+  text
 }
 
 table condition(scope: Scope) -> Str {
   :everywhere => "solo duo pro"
   :only_solo  => "solo"
   :not_solo   => "not solo"
+  :not_pro    => "not pro"
   :nowhere    => "not solo duo pro"
 }
 
@@ -84,10 +115,12 @@ fn Draft.edited(self, change: Edit) -> Draft {
     :set_scope(subject, scope) => draft.scopes[subject] = scope
     :retire(subject, scope, heir) => {
       draft.scopes[subject] = scope
-      draft.parts.push(Placed { subject: heir, scope: :everywhere, part: :replaces(subject) })
+      draft.parts.push(Placed { subject: heir, clauses: [], part: :replaces(subject) })
     }
-    :set_warning_scope(scope) => draft.warning_scope = scope
-    :add(subject, scope, part) => {
+    :set_warning_scope(hazard, scope) => draft.cautions[hazard].scope = scope
+    :rewrite_warning(hazard, one, none) => draft.cautions[hazard].sentences = [one]
+    :rewrite_warning(hazard, one, some(two)) => draft.cautions[hazard].sentences = [one, two]
+    :add(subject, clauses, part) => {
       // Taking a button from a topic also deletes that topic's line for it.
       if part is :button(number, some(from)) {
         draft.parts.retain(
@@ -95,7 +128,7 @@ fn Draft.edited(self, change: Edit) -> Draft {
         )
       }
 
-      draft.parts.push(Placed { subject, scope, part })
+      draft.parts.push(Placed { subject, clauses, part })
     }
     :clear(subject) => draft.parts.retain(each => each.subject != subject)
   }
@@ -104,21 +137,29 @@ fn Draft.edited(self, change: Edit) -> Draft {
 }
 
 fn Draft.source(self) -> Text {
-  var text = "@warning w: W\n@for {condition(@warning_scope)}\nHot.\n"
+  var text = ""
+  for hazard, caution in @cautions {
+    text.add("@warning {hazard.name}: Too {hazard.name}\n@for {condition(caution.scope)}\n")
+    for at, sentence in caution.sentences {
+      link = if sentence.link is some(subject) { " [[{subject.name}|See]]" } else { "" }
+      text.add(enclosed("Risk {at}.{link}", sentence.clauses))
+    }
+  }
+
   for subject, scope in @scopes {
     if scope is :nowhere { continue }
-    text.add("@procedure {subject.name}: T\n@for {condition(scope)}\n@step Go.\n")
+    text.add("@procedure {subject.name}: T\n@for {condition(scope)}\n@step Go.\n\n")
     for placed in @parts.filter(each => each.subject == subject) {
       line = match placed.part {
         :button(number, none) => "@button {number}"
         :button(number, some(from)) => "@button {number} replaces {from.name}"
         :replaces(other) => "@replaces {other.name}"
         :link(other) => "[[{other.name}]]"
-        :warning => "@requires w"
+        :warning(hazard) => "@requires {hazard.name}"
         :term => "@index term"
       }
 
-      text.add("@if {condition(placed.scope)}\n{line}\n@end\n")
+      text.add(enclosed(line, placed.clauses))
     }
   }
 
@@ -128,7 +169,7 @@ fn Draft.source(self) -> Text {
 fn Draft.has(self, subject: Subject, machine: Machine) -> Bool { is_in(machine, @scopes[subject]) }
 
 fn Draft.parts_on(self, machine: Machine) -> List<Placed> {
-  @parts.filter(each => @has(each.subject, machine) and is_in(machine, each.scope))
+  @parts.filter(each => @has(each.subject, machine) and meets(machine, each.clauses))
 }
 
 fn Draft.says(self, subject: Subject, part: Part, machine: Machine) -> Bool {
@@ -140,6 +181,14 @@ fn Draft.heirs(self, subject: Subject, machine: Machine) -> List<Subject> {
   Subject.all.filter(heir => @says(heir, :replaces(subject), machine))
 }
 
+fn Draft.can_warn(self, hazard: Hazard, machine: Machine) -> Bool {
+  caution = @cautions[hazard]
+  sentences = caution.sentences.filter(each => meets(machine, each.clauses))
+  is_in(machine, caution.scope)
+    and not sentences.is_empty()
+    and sentences.all(each => each.link is not some(subject) or @has(subject, machine))
+}
+
 // Returns what each button should open, or none if the draft should be refused.
 fn Draft.expected(self, machine: Machine, before: Opens) -> Opens? {
   var opens = Opens()
@@ -148,7 +197,7 @@ fn Draft.expected(self, machine: Machine, before: Opens) -> Opens? {
       :button(number, _) => if opens.put(number, placed.subject) is not none { return none }
       :replaces(other) => if @heirs(other, machine).size > 1 { return none }
       :link(other) => if not @has(other, machine) { return none }
-      :warning => if not is_in(machine, @warning_scope) { return none }
+      :warning(hazard) => if not @can_warn(hazard, machine) { return none }
       :term => {}
     }
   }
@@ -163,6 +212,26 @@ fn Draft.expected(self, machine: Machine, before: Opens) -> Opens? {
   opens
 }
 
+// Returns what a reader should be shown.
+fn Draft.screen(self, subject: Subject, machine: Machine) -> Text {
+  var hazards = List<Hazard>(), links = "", warnings = ""
+  for placed in @parts_on(machine).filter(each => each.subject == subject) {
+    if placed.part is :warning(hazard) { hazards.push_unique(hazard) }
+    if placed.part is :link(other) { links.add("\n\nT [{other.name}]") }
+  }
+
+  for hazard in hazards {
+    warnings.add("\n\n! WARNING: Too {hazard.name}")
+    for at, sentence in @cautions[hazard].sentences {
+      if not meets(machine, sentence.clauses) { continue }
+      warnings.add("\n!\n! Risk {at}.")
+      if sentence.link is some(other) { warnings.add(" See [{other.name}]") }
+    }
+  }
+
+  "T\n={warnings}\n\n 1. Go.{links}"
+}
+
 fn expect_file(file: HelpFile, draft: Draft, machine: Machine, opens: Opens) {
   included = Subject.all.filter(subject => draft.has(subject, machine))
   expect file.topics.keys() == included.map(subject => "{subject.name}")
@@ -172,37 +241,22 @@ fn expect_file(file: HelpFile, draft: Draft, machine: Machine, opens: Opens) {
     == included.filter(each => draft.says(each, :term, machine)).map(each => "{each.name}")
 
   for subject in included {
-    warning = if draft.says(subject, :warning, machine) {
-      "! WARNING: W\n!\n! Hot.\n\n"
-    } else {
-      ""
-    }
-
-    links = draft.parts_on(machine).filter_map(each => {
-      if each.subject == subject and each.part is :link(other) {
-        "\n\nT [{other.name}]"
-      } else {
-        none
-      }
-    })
-
-    expect display.topic(file, subject.name).join("\n")
-      == "T\n=\n\n{warning} 1. Go.{links.join("")}"
+    expect display.topic(file, subject.name).join("\n") == draft.screen(subject, machine)
   }
 }
 
-// Ships a first edition with one button, and then tries to ship each batch of edits. A batch that's
-// refused is undone.
+// Ships a first edition with one button and one required warning, and then tries to ship each batch
+// of edits. A batch that's refused is undone.
 fn expect_editions(batches: [List<Edit>]) {
   var draft = Draft {
     scopes: Map.of(Subject.all, subject => (subject, Scope.everywhere)),
-    warning_scope: :everywhere,
+    cautions: Map.of(Hazard.all, hazard => (hazard, Caution {})),
     parts: [],
   }
 
   var opens = Map.of(Machine.all, machine => (machine, Opens()))
   var history: List<Shipped> = [Shipped()]
-  first: List<Edit> = [:add(:a, :everywhere, :button(1, none))]
+  first: List<Edit> = [:add(:a, [], :button(1, none)), :add(:b, [], :warning(:live))]
   for batch in [first] + batches {
     var next = copy draft
     for change in batch { next = next.edited(change) }
@@ -240,7 +294,22 @@ test "each way of retiring a topic while its button is listed again matches the 
     [
       :clear(:a),
       :retire(:a, each(Scope.all), each(Subject.all)),
-      :add(each(Subject.all), each(Scope.all), :button(1, each(none, Subject.a, Subject.c))),
+      :add(
+        each(Subject.all),
+        [:in_if(each(Scope.all))],
+        :button(1, each(none, Subject.a, Subject.c)),
+      ),
+    ],
+  ])
+}
+
+test "each way of limiting a warning's link, its target and its use matches the model" {
+  sentence = Sentence { clauses: [:in_else(each(Scope.all))], link: :c }
+  expect_editions([
+    [
+      :rewrite_warning(:hot, sentence, each(none, Sentence {})),
+      :set_scope(:c, each(Scope.all)),
+      :add(:b, [:in_if(:not_solo), :in_else(each(Scope.all))], :warning(:hot)),
     ],
   ])
 }
