@@ -53,6 +53,7 @@ type Clauses = List<Clause> where it.size <= 3
 
 type Edit =
   | set_scope(Subject, Scope)
+  | move(Subject, parent: Subject?, Scope?)
   | retire(Subject, Scope, heir: Subject)
   | set_warning_scope(Hazard, Scope)
   | rewrite_warning(Hazard, Sentence, Sentence?)
@@ -69,7 +70,14 @@ type Part =
 type Placed { subject: Subject, clauses: Clauses, part: Part }
 type Sentence { clauses: Clauses = [], link: Subject? = none }
 type Caution { scope: Scope = :everywhere, sentences: List<Sentence> = [Sentence {}] }
-type Draft { scopes: Map<Subject, Scope>, cautions: Map<Hazard, Caution>, parts: List<Placed> }
+
+type Draft {
+  scopes: Map<Subject, Scope>,  // From the @for lines. A topic that's for :nowhere is deleted.
+  parents: Map<Subject, Subject> = Map(),
+  cautions: Map<Hazard, Caution>,
+  parts: List<Placed>,
+}
+
 type Opens = Map<Int, Subject>
 
 table is_in(machine: Machine, scope: Scope) -> Bool {
@@ -113,6 +121,12 @@ fn Draft.edited(self, change: Edit) -> Draft {
   var draft = copy self
   match change {
     :set_scope(subject, scope) => draft.scopes[subject] = scope
+    :move(subject, parent, scope) => {
+      _ = draft.parents.swap_remove(subject)
+      _ = draft.scopes.swap_remove(subject)
+      if parent is some(above) { draft.parents[subject] = above }
+      if scope is some(own) { draft.scopes[subject] = own }
+    }
     :retire(subject, scope, heir) => {
       draft.scopes[subject] = scope
       draft.parts.push(Placed { subject: heir, clauses: [], part: :replaces(subject) })
@@ -146,9 +160,11 @@ fn Draft.source(self) -> Text {
     }
   }
 
-  for subject, scope in @scopes {
-    if scope is :nowhere { continue }
-    text.add("@procedure {subject.name}: T\n@for {condition(scope)}\n@step Go.\n\n")
+  for subject in Subject.all.filter(each => @is_written(each)) {
+    text.add("@procedure {subject.name}: T\n")
+    if @scopes.get(subject) is some(scope) { text.add("@for {condition(scope)}\n") }
+    if @parents.get(subject) is some(parent) { text.add("@under {parent.name}\n") }
+    text.add("@step Go.\n\n")
     for placed in @parts.filter(each => each.subject == subject) {
       line = match placed.part {
         :button(number, none) => "@button {number}"
@@ -166,7 +182,35 @@ fn Draft.source(self) -> Text {
   text
 }
 
-fn Draft.has(self, subject: Subject, machine: Machine) -> Bool { is_in(machine, @scopes[subject]) }
+fn Draft.is_written(self, subject: Subject) -> Bool { @scopes.get(subject) is not some(:nowhere) }
+
+fn Draft.has_parents_first(self) -> Bool {
+  @parents.all(
+    (child, parent) => not @is_written(child) or (@is_written(parent) and Int(parent) < Int(child))
+  )
+}
+
+fn Draft.has(self, subject: Subject, machine: Machine) -> Bool {
+  match @scopes.get(subject) {
+    none => @has_place_for(subject, machine)
+    some(scope) if scope is :everywhere | :only_solo => is_in(machine, scope)
+    some(negated) => is_in(machine, negated) and @has_place_for(subject, machine)
+  }
+}
+
+fn Draft.has_place_for(self, subject: Subject, machine: Machine) -> Bool {
+  @parents.get(subject) is not some(parent) or @has(parent, machine)
+}
+
+fn Draft.children(self, parent: Subject?, machine: Machine) -> List<Subject> {
+  Subject.all.filter(each => @has(each, machine) and @parents.get(each) == parent)
+}
+
+fn Draft.contents(self, parent: Subject?, machine: Machine) -> List<Text> {
+  @children(parent, machine).flat_map(child => {
+    ["T [{child.name}]"] + @contents(child, machine).map(line => "  {line}")
+  })
+}
 
 fn Draft.parts_on(self, machine: Machine) -> List<Placed> {
   @parts.filter(each => @has(each.subject, machine) and meets(machine, each.clauses))
@@ -191,6 +235,10 @@ fn Draft.can_warn(self, hazard: Hazard, machine: Machine) -> Bool {
 
 // Returns what each button should open, or none if the draft should be refused.
 fn Draft.expected(self, machine: Machine, before: Opens) -> Opens? {
+  if Subject.all.any(each => @has(each, machine) and not @has_place_for(each, machine)) {
+    return none
+  }
+
   var opens = Opens()
   for placed in @parts_on(machine) {
     match placed.part {
@@ -229,7 +277,10 @@ fn Draft.screen(self, subject: Subject, machine: Machine) -> Text {
     }
   }
 
-  "T\n={warnings}\n\n 1. Go.{links}"
+  above = if @parents.get(subject) is some(parent) { "\nIn: T [{parent.name}]" } else { "" }
+  children = @children(subject, machine).map(child => "\n  T [{child.name}]").join("")
+  below = if children.is_empty() { "" } else { "\n\nIn this section:{children}" }
+  "T\n={above}{warnings}\n\n 1. Go.{links}{below}"
 }
 
 fn expect_file(file: HelpFile, draft: Draft, machine: Machine, opens: Opens) {
@@ -240,14 +291,20 @@ fn expect_file(file: HelpFile, draft: Draft, machine: Machine, opens: Opens) {
   expect file.index.flat_map(entry => entry.topics)
     == included.filter(each => draft.says(each, :term, machine)).map(each => "{each.name}")
 
+  expect display.contents(file)[2..] == draft.contents(none, machine)
   for subject in included {
     expect display.topic(file, subject.name).join("\n") == draft.screen(subject, machine)
   }
 }
 
-// Ships a first edition with one button and one required warning, and then tries to ship each batch
-// of edits. A batch that's refused is undone.
-fn expect_editions(batches: [List<Edit>]) {
+const button_and_warning: List<Edit> = [
+  :add(:a, [], :button(1, none)),
+  :add(:b, [], :warning(:live)),
+]
+
+// Ships a first edition, and then tries to ship each batch of edits. A batch that's refused is
+// undone.
+fn expect_editions(batches: [List<Edit>], first: [Edit] = button_and_warning) {
   var draft = Draft {
     scopes: Map.of(Subject.all, subject => (subject, Scope.everywhere)),
     cautions: Map.of(Hazard.all, hazard => (hazard, Caution {})),
@@ -256,10 +313,14 @@ fn expect_editions(batches: [List<Edit>]) {
 
   var opens = Map.of(Machine.all, machine => (machine, Opens()))
   var history: List<Shipped> = [Shipped()]
-  first: List<Edit> = [:add(:a, [], :button(1, none)), :add(:b, [], :warning(:live))]
   for batch in [first] + batches {
     var next = copy draft
     for change in batch { next = next.edited(change) }
+
+    if not next.has_parents_first() {
+      expect manual_of(next.source()) fails parser.Unreadable { .. }
+      continue
+    }
 
     expected = Machine.all.filter_map(machine => next.expected(machine, opens[machine]))
     last = history[history.size - 1]
@@ -312,6 +373,14 @@ test "each way of limiting a warning's link, its target and its use matches the 
       :add(:b, [:in_if(:not_solo), :in_else(each(Scope.all))], :warning(:hot)),
     ],
   ])
+}
+
+test "each way of limiting three levels of topics matches the model" {
+  scopes: List<Scope?> = [none, :everywhere, :only_solo, :not_solo, :not_pro]
+  expect_editions(
+    [[:move(:a, none, each(scopes)), :move(:b, :a, each(scopes)), :move(:c, :b, each(scopes))]],
+    first: [],
+  )
 }
 
 const example: [u8] = embed "../example/edition-2.manual"
