@@ -55,6 +55,7 @@ pub spec fn is_compiled_from(file: HelpFile, source: Manual, shipped: buttons.Ta
   has_own_topics(file, source, model)
     and has_own_text(file, source, model)
     and has_required_warnings(file, source, model)
+    and refers_to_nothing_excluded(file, source, model)
     and file.is_complete()
     and (tree.is_acyclic(file.topics) or not manual.is_acyclic(source.topics))
     and keywords.is_index_of(file.index, source, model)
@@ -68,6 +69,13 @@ spec fn has_own_topics(file: HelpFile, source: Manual, model: Str) -> Bool {
   every id: Text {
     file.topics.has(id) == (source.topics.get(id) is some(topic) and topic.models.has(model))
   }
+}
+
+// This doesn't rely on `is_complete`, which is also the reader's code, and could be loosened there.
+spec fn refers_to_nothing_excluded(file: HelpFile, source: Manual, model: Str) -> Bool {
+  buttons.opens_included(file.buttons, source, model)
+    and (every _, page in file.topics { is_closed(page, source, model) })
+    and every _, notice in file.warnings { links_are_included(notice.blocks, source, model) }
 }
 
 spec fn keeps_shipped_buttons(

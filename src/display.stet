@@ -132,6 +132,12 @@ fn subtopics(file: HelpFile, id: Str) -> List<Text> {
 }
 
 pub fn contents(file: HelpFile) -> List<Text> {
+  claim if file.is_complete() and tree.is_acyclic(file.topics) {
+    every id, _ in file.topics {
+      any line in result { line.ends_with(reference(file, id)) }
+    }
+  }
+
   var lines: List<Text> = ["{file.manual}, edition {file.edition}, for the {file.model_name}", ""]
   for id, depth in tree.outline(file.topics) {
     lines.push("  ".repeat(depth) + reference(file, id))

@@ -34,7 +34,7 @@ test "other files and other versions are told apart from damage" {
 
 test "a file that refers to what it doesn't have is refused, even with the right checksum" {
   var file = sample()
-  match each(0..8) {
+  match each(0..9) {
     0 => file.topics["a"].parent = "gone"
     1 => file.warnings.clear()
     2 => file.warnings["w"].blocks.clear()
@@ -42,6 +42,7 @@ test "a file that refers to what it doesn't have is refused, even with the right
     4 => file.index.push(IndexEntry { term: "x", topics: ["gone"] })
     5 => file.buttons[1] = Button { topic: "gone" }
     6 => file.replacements["old"] = "gone"
+    7 => file.replacements["a"] = "z"
     else => file.topics["a"].blocks[0].spans.push(:link("gone", none))
   }
 

@@ -91,6 +91,7 @@ type NotFound { what: Text }
 
 fn main() -> u8 {
   // A check only exits with 0 if it found no fault.
+  claim cli.read<Command> called
   claim if result == 0 {
     after cli.read<Command> returned :check(_, _, _) {
       last comparison.compare returned findings and findings.faults.is_empty()

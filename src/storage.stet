@@ -16,7 +16,8 @@ pub fn read_help_file(path: Path) -> HelpFile {
   claim if succeeds {
     last io.read(from, _) returned contents
       and from == path
-      and identical(help_file.decode(contents), result)
+      and last help_file.decode(contents) returned file
+      and identical(file, result)
   }
 
   stored = io.read(path) catch e { fail Unusable { message: "{e.unquoted()}" } }
