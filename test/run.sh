@@ -22,6 +22,18 @@ printf '@manual M\n@edition 1\n@model a: A\n@topic t: T\n' > manual
 expect_exit 0 "$PROGRAM" build --first-edition manual --out v1
 expect_text v1/a.hlp EQHF
 
+# Whatever already has the name of --out is left as it was.
+mkdir empty
+echo kept > plain
+ln -s empty link
+for taken in empty plain link; do
+  expect_exit 2 "$PROGRAM" build --first-edition manual --out "$taken"
+  expect_text err 'it already exists'
+done
+test -z "$(ls -A empty)"
+test -L link
+expect_text plain kept
+
 expect_exit 2 "$PROGRAM" build --first-edition missing
 expect_text err 'no such file or folder'
 
