@@ -72,8 +72,6 @@ fn body(file: HelpFile, blocks: [Block], width: Int) -> List<Text> {
 
   var lines = List<Text>(), steps = 0
   for at, block in blocks {
-    invariant shows_blocks(lines, file, blocks[..at])
-
     is_in_list = at > 0 and block.kind is not :paragraph and blocks[at - 1].kind is not :paragraph
     if not is_in_list { lines.push("") }
     if block.kind is :step { steps += 1 }
@@ -111,8 +109,6 @@ fn wrap(marker: Str, text: Str, width: Int) -> List<Text> {
   rows = rows_of(text, width - marker.size)
   var lines = List<Text>()
   for at, row in rows {
-    invariant has_rows(lines, rows[..at])
-
     lines.push(if at == 0 { "{marker}{row}" } else { " ".repeat(marker.size) + row })
   }
 

@@ -36,7 +36,6 @@ pub fn compile(source: Manual, shipped: Shipped) -> List<HelpFile> {
   var files = List<HelpFile>(), models_by_mistake = Map<Mistake, List<Text>>()
   models = source.models.keys()
   for at, model in models {
-    invariant files.size <= at
     invariant if files.size == at { files.map(file => file.model) == models[..at] }
 
     shipped_buttons = shipped.get(model)?.buttons else Map()

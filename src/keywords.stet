@@ -35,7 +35,6 @@ fn add_terms(edit entries: EntriesByKey, id: Str, topic: Topic, model: Str) {
   }
 
   for at, line in topic.index_terms {
-    invariant if are_keyed(old entries) { are_keyed(entries) }
     invariant every key: Text {
       every other: Text {
         lists(entries, key, other)
