@@ -52,6 +52,9 @@ spec fn has_rows(lines: [Text], rows: [Text]) -> Bool {
 }
 
 fn heading(file: HelpFile, page: Page) -> List<Text> {
+  // This is above the warnings, so it has no room for any of the topic's text.
+  claim result.size == (if page.parent is none { 2 } else { 3 }) and result[0] == page.title
+
   var lines: List<Text> = [page.title, "=".repeat(unicode.display_width(page.title))]
   if page.parent is some(parent) { lines.push("In: {reference(file, parent)}") }
   lines
