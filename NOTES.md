@@ -15,7 +15,8 @@
 2. No link, index entry or button leads to a topic that the machine's file doesn't have.
 3. Nobody is shown a procedure without first being shown the warnings that it requires.
 4. A machine's file has all the topics that apply to its model, and no others.
-5. A help file reads back as it was compiled, and a damaged one is refused and not shown.
+5. A help file reads back as it was compiled, and a damaged one is refused and not shown. So is one
+   that refers to what it doesn't have, or whose parents form a cycle.
 6. A build writes the whole edition or nothing, and never changes a help file that's already there.
 
 ## Other rules

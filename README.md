@@ -69,22 +69,51 @@ That's in Stet's binary format, which Stet's BYTES guide specifies for readers i
 
 ## What's proved, and what's tested
 
-The compiler checks the manual on every build, and refuses it if it has to. It's proved that whenever
-it does produce a model's file from the parsed manual:
+The proofs begin at the parsed manual. `build` checks it on every run, and refuses it if it has to, so
+what's proved is about the builds that succeed.
 
-- Every button in the shipped file that it was given opens the same topic, or a replacement that the
-  manual declares for that model. If each edition is built against the one before, a new edition
-  passes the button check against all the earlier ones.
-- The file has exactly the topics that are for its model, and each `@button` line for that model
-  opens the topic that it's in.
-- No link, index entry, button or parent refers to a topic that the file doesn't have.
-- Each topic lists every warning that it requires, and the file has that warning, with some text.
+**What's built.** Nothing is written unless every model compiled, and then each model has one file.
+It's compiled against that model's file in the edition that was read from `--shipped`. Only
+`--first-edition` or `--new-model` lets a model go without one. In each file that's passed on to be
+saved:
 
-It's also proved that such a file reads back equal to what was written, that `check` finds a fault
-exactly when a button or a model is lost, and that nothing is written unless every model compiled.
+- Every shipped button opens the same topic, or a replacement that the manual declares for that model.
+  Each `@button` line for the model opens the topic that it's in, and there are no other buttons.
+- A button's history has what it opened or remembered in the shipped file, and nothing else except
+  what its own `@button` line says that it replaces. Each replacement of a whole topic was declared.
+- There are exactly the topics that are for the model. Each has its own title and parent, and just the
+  text and steps that were written for that model, in order.
+- Each topic lists exactly the warnings that it requires. The file has those and no others, each with
+  just that model's text, and with at least one paragraph or item.
+- The index lists a topic under a term exactly when an `@index` line for the model says so.
+- No link, index entry, button or parent refers to a topic that the file doesn't have, and the parents
+  form no cycle.
 
-The rest is only tested. That includes parsing the manual and its conditions, accepting every manual
-that's correct, which text and index terms a model gets, the order of topics, finding the shipped
-files, displaying warnings before the text, noticing a damaged file, and writing the folder whole
-despite a crash. Generated runs of editions are compared with a plain model of the rules, and a script
-builds 20,000 procedures for 10 models.
+**What's read.** Such a file decodes equal to what was encoded. Every file that's read is checked at run
+time for its checksum, for references to what it doesn't have, and for a cycle of parents. It's proved
+that the contents of a file which passes have a line for every topic.
+
+**What's shown.** When `show` or `press` succeeds, it has printed the topic that was asked for, or that
+the button opens. After the heading come the title and every paragraph and item of every warning that
+the topic lists, in lines marked with `!`, and only then all of the topic's own text. This proof stops
+at the library that wraps text into rows. That it loses no word is only tested, and so is the wording
+of links and headings.
+
+**What's checked.** `check` compares the two editions that it was given, finds a fault exactly when a
+button or a model is lost, and exits with 0 only if it finds none. If each edition is built against the
+one before, a new edition passes the button check against all the earlier ones. `check` believes the new
+file's histories and replacements. Those are proved only of files that `build` made, and the checksum
+doesn't stop a forgery.
+
+**Only tested:**
+
+- Parsing the manual and its conditions, accepting every manual that's correct, and the order and
+  indentation of the contents. Generated runs of editions are compared with a plain model of the rules.
+  They have nested topics, nested `@if` and `@else`, and two warnings with links and conditional text.
+- The order of warnings and of the index, step numbers, the changes that `check` lists, and what the
+  other commands print.
+- Finding the help files in a folder, noticing a damaged one, and reading one that an earlier release
+  wrote.
+- Saving each file under its model's name, writing the folder whole despite a crash, and leaving alone
+  whatever already has its name.
+- Size: a script builds 20,000 procedures for 10 models. It isn't proved that the program never panics.
