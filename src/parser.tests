@@ -140,3 +140,9 @@ test "a warning has only text and conditions, and an id of its own" {
     "m:5: expected an id",
   ]
 }
+
+test "a line separator doesn't hide the line after it" {
+  separator = each("\u{2028}", "\u{2029}")
+  expect mistakes_in("@procedure p: P\n// Check this.{separator}@requires hot\n@step Go.")
+    == ["m:2: the line has a Unicode line or paragraph separator: use a plain line break"]
+}
