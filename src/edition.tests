@@ -385,6 +385,27 @@ test "each way of limiting three levels of topics matches the model" {
 
 const example: [u8] = embed "../example/edition-2.manual"
 
+fn example_lines() -> List<Text> { example.utf8_lossy().lines().map(line => "{line}") }
+
+fn files_of(text: Str) -> List<HelpFile> {
+  compile(parser.parse([parser.Source { name: "m", text }]), Map())
+}
+
+// These are all the line breaks that Unicode has.
+test "a line break ends its line or is refused, and never joins two lines" {
+  lines = example_lines()
+  at = each(1..lines.size)
+  ending = each("\n", "\r\n", "\r", "\u{b}", "\u{c}", "\u{85}", "\u{2028}", "\u{2029}")
+
+  // The space keeps a CR before a blank line from becoming a CR LF.
+  text = lines[..at].join("\n") + "{ending} " + lines[at..].join("\n")
+  if ending is "\n" | "\r\n" {
+    expect files_of(text) == files_of(lines.join("\n"))
+  } else {
+    expect files_of(text) fails parser.Unreadable { .. }
+  }
+}
+
 test "a manual with a byte changed is either refused, or builds files that can be displayed" (
   position: u16,
   new_byte: u8?,
