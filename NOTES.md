@@ -33,8 +33,9 @@
 - A topic doesn't inherit its parent's warnings.
 - A file has only the warnings that its topics require, and only those are checked for its model.
 - Topics and warnings share one set of ids. No id begins with a hyphen, and no model is called `not`.
-- A topic or warning ends with its source file. Control characters in a source, apart from tabs, are
-  mistakes.
+- A topic or warning ends with its source file.
+- A line ends with LF or CR LF. Any other line break, such as U+2028, is a mistake, and so is any
+  control character but a tab.
 - No-break spaces, zero-width spaces and marks of text direction at the start of a line don't stop it
   from being blank, a comment or a directive. In a line of text they're kept.
 - A mistake in a link is reported at the first line of its paragraph, step or item.

@@ -13,6 +13,13 @@ pub fn read_line(source: Str) -> Line {
     fail Invalid { message: "the line has a control character" }
   }
 
+  // An editor may show these as line breaks, so what follows one could be meant as a directive.
+  if source.contains("\u{2028}") or source.contains("\u{2029}") {
+    fail Invalid {
+      message: "the line has a Unicode line or paragraph separator: use a plain line break",
+    }
+  }
+
   line = source.words().list().join(" ")
   visible = from_first_visible(line)
   if visible.is_empty() { return :blank }
