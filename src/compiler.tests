@@ -78,3 +78,10 @@ test "no-break spaces neither hide a @requires line nor count as a warning's tex
   expect file_of("{procedure}\nHot.").topics["p"].warnings == ["w"]
   expect refusals("{procedure}\n\u{a0}") == ["m:4: the warning 'w' has no text"]
 }
+
+// Deleting the sign from "⚠️" can leave its second half, U+FE0F, which can't be seen.
+test "what's left of an emoji neither hides a @requires line nor counts as a warning's text" {
+  procedure = "@procedure p: P\n\u{fe0f}@requires w\n@step Go.\n@warning w: W"
+  expect file_of("{procedure}\nHot.").topics["p"].warnings == ["w"]
+  expect refusals("{procedure}\n\u{fe0f}") == ["m:4: the warning 'w' has no text"]
+}
