@@ -1,4 +1,4 @@
-import ./samples { file_of, refusals }
+import ./samples { file_of, refusals, unseen_characters }
 
 test "a file has just its model's topics and text" {
   topics = """
@@ -84,4 +84,14 @@ test "what's left of an emoji neither hides a @requires line nor counts as a war
   procedure = "@procedure p: P\n\u{fe0f}@requires w\n@step Go.\n@warning w: W"
   expect file_of("{procedure}\nHot.").topics["p"].warnings == ["w"]
   expect refusals("{procedure}\n\u{fe0f}") == ["m:4: the warning 'w' has no text"]
+}
+
+test "nothing that can't be seen changes what a directive, a comment or a blank line does" {
+  lines = [
+    "@procedure p: P", "@requires w", "// To do", "@step Go.", "", "@warning w: W", "@item Hot.",
+  ]
+  plain = file_of(lines.join("\n"))
+  for unseen in unseen_characters() {
+    expect file_of(lines.map(line => unseen + line).join("\n")) == plain
+  }
 }

@@ -1,4 +1,5 @@
 // Helpers for tests that start from a manual's source.
+import unicode
 import ./compiler { Refused }
 import ./help_file { HelpFile }
 import ./manual { Manual }
@@ -23,4 +24,23 @@ pub fn refusals(topics: Str, model: Str = "solo", shipped: HelpFile? = none) -> 
   }
 
   []
+}
+
+// By Unicode's tables, these are all the spaces, the characters that aren't drawn, and the marks
+// that are only drawn on another character. The last is the empty Braille cell.
+pub fn unseen_characters() -> List<Text> {
+  ["Zs", "Default_Ignorable_Code_Point", "Cf", "Mn", "Me"].flat_map(name => characters_of(name))
+    + ["\u{2800}"]
+}
+
+fn characters_of(property: Str) -> List<Text> {
+  ranges = unicode.property_ranges(property) else panic("Unicode has this property")
+  var characters = List<Text>()
+  for range in ranges.chunks(2) {
+    for code in range[0]..=range[1] {
+      characters.push("{Char.of(u32(code)) else panic("these have no surrogates")}")
+    }
+  }
+
+  characters
 }
