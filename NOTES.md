@@ -36,8 +36,8 @@
 - A topic or warning ends with its source file.
 - A line ends with LF or CR LF. Any other line break, such as U+2028, is a mistake, and so is any
   control character but a tab.
-- No-break spaces, zero-width spaces and marks of text direction at the start of a line don't stop it
-  from being blank, a comment or a directive. In a line of text they're kept.
+- Characters that can't be seen by themselves, such as no-break spaces, variation selectors and stray
+  accents, don't stop a line from being blank, a comment or a directive. In a line of text they're kept.
 - A mistake in a link is reported at the first line of its paragraph, step or item.
 - Index terms that differ only in case share an entry. Sorting and searching ignore case and accents.
 - Text is wrapped at spaces to 80 columns. Control characters and marks of text direction are

@@ -1,4 +1,5 @@
 // The small pieces of the manual's notation: lines, ids, headings, buttons, conditions and links.
+import unicode
 import ./help_file { ButtonNumber, Span }
 import ./manual { ButtonLine }
 
@@ -21,7 +22,7 @@ pub fn read_line(source: Str) -> Line {
   }
 
   line = source.words().list().join(" ")
-  visible = from_first_visible(line)
+  (_, visible) = unicode.split_prefix_where(line, is_unseen)
   if visible.is_empty() { return :blank }
   if visible.starts_with("//") { return :comment }
   directive = visible.strip_prefix("@") else return :text(line)
@@ -29,22 +30,16 @@ pub fn read_line(source: Str) -> Line {
   :directive(name, argument else "")
 }
 
-// Pasted text often has no-break spaces and the like. They mustn't turn a @requires line into text,
-// or pass for the text of a warning.
-fn from_first_visible(line: Str) -> Str {
-  var at = 0
-  for c in line.chars {
-    if not c.is_space() and not is_zero_width(c) { break }
-    at += c.utf8_size()
-  }
-
-  line[at..]
+// Pasted text often has no-break spaces, halves of emoji and the like. They mustn't turn a
+// @requires line into text, or pass for the text of a warning.
+fn is_unseen(c: Char) -> Bool {
+  c.is_space()
+    or unicode.is_default_ignorable(c)
+    or unicode.char_width(c) == 0
+    or c == empty_braille
 }
 
-// The soft hyphen, zero-width spaces and joiners, marks of text direction and the byte-order mark.
-fn is_zero_width(c: Char) -> Bool {
-  Int(c) is 0xad | 0x61c | 0x200b..=0x200f | 0x202a..=0x202e | 0x2060..=0x2069 | 0xfeff
-}
+const empty_braille: Char = '\u{2800}'
 
 fn is_control(c: Char) -> Bool { Int(c) is 0..=0x1f | 0x7f..=0x9f }
 
