@@ -146,3 +146,8 @@ test "a line separator doesn't hide the line after it" {
   expect mistakes_in("@procedure p: P\n// Check this.{separator}@requires hot\n@step Go.")
     == ["m:2: the line has a Unicode line or paragraph separator: use a plain line break"]
 }
+
+test "an item that holds only a no-break space isn't a warning's text" {
+  expect mistakes_in("@procedure p: P\n@requires w\n@warning w: W\n@item \u{a0}")
+    == ["m:4: expected some text after the directive"]
+}
