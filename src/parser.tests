@@ -1,5 +1,5 @@
 import ./help_file { Block }
-import ./samples { manual_of }
+import ./samples { manual_of, unseen_characters }
 
 fn mistakes_in(topics: Str) -> List<Text> {
   _ = manual_of(topics) catch Unreadable(e) { return e.mistakes.map(each => each.describe()) }
@@ -150,4 +150,32 @@ test "a line separator doesn't hide the line after it" {
 test "an item that holds only a no-break space isn't a warning's text" {
   expect mistakes_in("@procedure p: P\n@requires w\n@warning w: W\n@item \u{a0}")
     == ["m:4: expected some text after the directive"]
+}
+
+// Each % stands where a reader needs some words.
+const wording = """
+  @manual %
+  @edition %
+  @model m: %
+  @warning w: %
+  @item %
+  @procedure p: %
+  @index %
+  @step %
+  @topic t: %
+  [[p|%]]
+  """
+
+fn parse_with(words: Str, line_at: Int) -> Manual {
+  var lines = wording.lines().map(line => "{line}")
+  lines[line_at] = lines[line_at].replace("%", words)
+  parse([Source { name: "m", text: lines.join("\n") }])
+}
+
+test "wherever words are needed, they have to include something that can be seen" {
+  line_at = each(0..wording.lines().size)
+  _ = parse_with("\u{a0}e\u{301}\u{200b}", line_at)
+  for unseen in unseen_characters() {
+    expect parse_with("{unseen} {unseen}", line_at) fails Unreadable { .. }
+  }
 }
