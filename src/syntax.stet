@@ -41,6 +41,8 @@ fn is_unseen(c: Char) -> Bool {
 
 const empty_braille: Char = '\u{2800}'
 
+fn looks_blank(text: Str) -> Bool { text.chars.all(is_unseen) }
+
 fn is_control(c: Char) -> Bool { Int(c) is 0..=0x1f | 0x7f..=0x9f }
 
 // A model's id names its file, so ids have nothing that a file system would treat specially.
@@ -66,7 +68,7 @@ pub data Heading { id: Text, title: Text }
 pub fn read_heading(argument: Str) -> Heading {
   (id, rest) = argument.cut(':')
   title = (rest else "").trim()
-  if title.is_empty() {
+  if looks_blank(title) {
     fail Invalid { message: "expected an id, a colon and a title" }
   }
 
@@ -74,7 +76,7 @@ pub fn read_heading(argument: Str) -> Heading {
 }
 
 pub fn read_words(argument: Str) -> Text {
-  if argument.is_empty() {
+  if looks_blank(argument) {
     fail Invalid { message: "expected some text after the directive" }
   }
 
@@ -144,7 +146,7 @@ const special = ascii_set("[\\")
 fn read_link(link: Str) -> Span {
   (id, rest) = link.cut('|')
   label = rest else return :link(read_id(id.trim()), none)
-  if label.is_blank() { fail Invalid { message: "a link's label is empty" } }
+  if looks_blank(label) { fail Invalid { message: "a link's label is empty" } }
 
   // This would be two links, of which the first was never closed.
   if label.contains("[[") { fail Invalid { message: "a link has no closing ]]" } }
