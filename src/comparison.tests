@@ -58,3 +58,8 @@ test "building against the wrong edition doesn't excuse a move from the right on
   expect compare(only(shipped), only(new), []).faults
     == ["solo: button 1 opened 'a', and now opens 'c', which isn't its declared replacement"]
 }
+
+test "a procedure that loses a warning as its id changes is listed" {
+  expect findings("@procedure c: A\n@replaces a\n@button 1\n@topic b: B\n@button 2").changes
+    .has("solo: the topic 'c' takes over from 'a', but lacks its warning 'w'")
+}
