@@ -297,6 +297,45 @@ fn expect_file(file: HelpFile, draft: Draft, machine: Machine, opens: Opens) {
   }
 }
 
+type Release { draft: Draft, opens: Map<Machine, Opens>, files: Shipped }
+
+// Whether a reader who used to be shown the topic `was` may now be sent to `now`.
+fn Release.leads(self, was: Subject, now: Subject, earlier: Release, machine: Machine) -> Bool {
+  (was == now and @draft.has(now, machine))
+    or @draft.heirs(was, machine).has(now)
+    or earlier.opens[machine].any(
+      (number, opened) => opened == was and @opens[machine][number] == now
+    )
+}
+
+// Returns what check should say about each warning that such a reader no longer sees.
+fn Release.lost_warnings(self, earlier: Release, machine: Machine) -> List<Text> {
+  var lost = List<Text>()
+  for placed in earlier.draft.parts_on(machine) {
+    :warning(hazard) = placed.part else continue
+    was = placed.subject
+    for now in Subject.all.filter(each => @leads(was, each, earlier, machine)) {
+      if @draft.says(now, :warning(hazard), machine) { continue }
+      loss = if now == was {
+        "no longer has the"
+      } else {
+        "takes over from '{was.name}', but lacks its"
+      }
+
+      lost.push_unique("{machine.name}: the topic '{now.name}' {loss} warning '{hazard.name}'")
+    }
+  }
+
+  lost
+}
+
+fn expect_check(earlier: Release, new: Release) {
+  findings = comparison.compare(earlier.files, new.files, [])
+  expect findings.faults == []
+  expect findings.changes.filter(change => change.contains("warning")).sorted()
+    == Machine.all.flat_map(machine => new.lost_warnings(earlier, machine)).sorted()
+}
+
 const button_and_warning: List<Edit> = [
   :add(:a, [], :button(1, none)),
   :add(:b, [], :warning(:live)),
@@ -312,7 +351,7 @@ fn expect_editions(batches: [List<Edit>], first: [Edit] = button_and_warning) {
   }
 
   var opens = Map.of(Machine.all, machine => (machine, Opens()))
-  var history: List<Shipped> = [Shipped()]
+  var history = List<Release>()
   for batch in [first] + batches {
     var next = copy draft
     for change in batch { next = next.edited(change) }
@@ -323,7 +362,7 @@ fn expect_editions(batches: [List<Edit>], first: [Edit] = button_and_warning) {
     }
 
     expected = Machine.all.filter_map(machine => next.expected(machine, opens[machine]))
-    last = history[history.size - 1]
+    last = history.last()?.files else Shipped()
     if expected.size < Machine.all.size {
       expect compile(manual_of(next.source()), last) fails Rejected { .. }
       continue
@@ -336,8 +375,8 @@ fn expect_editions(batches: [List<Edit>], first: [Edit] = button_and_warning) {
       opens[machine] = expected[at]
     }
 
-    new = Map.of(files, file => (file.model, file))
-    for earlier in history { expect comparison.compare(earlier, new, []).faults == [] }
+    new = Release { draft: next, opens, files: Map.of(files, file => (file.model, file)) }
+    for earlier in history { expect_check(earlier, new) }
     history.push(new)
     draft = next
   }
@@ -362,6 +401,19 @@ test "each way of retiring a topic while its button is listed again matches the 
       ),
     ],
   ])
+}
+
+// The last edition has none of the lines that declared the moves.
+test "each way of handing over from a topic that has a warning matches the model" {
+  handover = each(
+    Edit.retire(:a, :nowhere, :c),
+    Edit.retire(:a, :not_solo, :c),
+    Edit.add(:c, [], :button(1, :a)),
+  )
+  expect_editions(
+    [[handover, :add(:c, [:in_if(each(Scope.all))], :warning(each(Hazard.all)))], [:clear(:c)]],
+    first: [:add(:a, [], :warning(:hot)), :add(:a, [:in_if(each(Scope.all))], :button(1, none))],
+  )
 }
 
 test "each way of limiting a warning's link, its target and its use matches the model" {
