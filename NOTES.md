@@ -8,7 +8,8 @@
 - **What should happen to a procedure whose warning is excluded?** The build is refused. Dropping
   the procedure would hide the mistake, and the warning's text was written for other machines.
 - **May a new edition stop requiring a warning?** It may, since the manual says what's required.
-  `check` lists that as a change, and doesn't fail.
+  `check` lists that as a change, and doesn't fail. It does the same when a replacement, or the topic
+  that a button moves to, lacks one of the old topic's warnings.
 
 ## Rules that must always hold
 1. A help button that has ever shipped still opens its topic, or a replacement that we declared.

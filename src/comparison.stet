@@ -63,16 +63,9 @@ fn button_fault(number: ButtonNumber, topic: Str, now: HelpFile) -> Text? {
 }
 
 fn changes_between(was: HelpFile, now: HelpFile) -> List<Text> {
-  var changes = List<Text>()
-  for id, page in was.topics {
-    new_page = now.topics.get(id) else {
-      changes.push("the topic '{id}' is removed")
-      continue
-    }
-
-    for warning in page.warnings.filter(each => not new_page.warnings.has(each)) {
-      changes.push("the topic '{id}' no longer has the warning '{warning}'")
-    }
+  var changes = lost_warnings(was, now)
+  for id, _ in was.topics {
+    if not now.topics.has(id) { changes.push("the topic '{id}' is removed") }
   }
 
   for id, _ in now.topics {
@@ -90,6 +83,40 @@ fn changes_between(was: HelpFile, now: HelpFile) -> List<Text> {
   }
 
   changes
+}
+
+fn lost_warnings(was: HelpFile, now: HelpFile) -> List<Text> {
+  var changes = List<Text>()
+  for (id, successor) in successions(was, now) {
+    kept = now.topics[successor].warnings
+    for warning in was.topics[id].warnings.filter(each => not kept.has(each)) {
+      changes.push(
+        if successor == id {
+          "the topic '{id}' no longer has the warning '{warning}'"
+        } else {
+          "the topic '{successor}' takes over from '{id}', but lacks its warning '{warning}'"
+        }
+      )
+    }
+  }
+
+  changes
+}
+
+// Pairs each shipped topic with those that its readers are now sent to: itself or its replacement,
+// and whatever its buttons open.
+fn successions(was: HelpFile, now: HelpFile) -> Set<(Text, Text)> {
+  var pairs = Set<(Text, Text)>()
+  for id, _ in was.topics {
+    if now.topics.has(id) { pairs.add((id, id)) }
+    if now.replacements.get(id) is some(replacement) { pairs.add((id, replacement)) }
+  }
+
+  for number, shipped in was.buttons {
+    if now.buttons.get(number) is some(button) { pairs.add((shipped.topic, button.topic)) }
+  }
+
+  pairs
 }
 
 // The compiler promises that each edition remembers the last. So it remembers all that came before,

@@ -24,6 +24,7 @@ test "declared replacements and other differences are only changes" {
     faults: [],
     changes: [
       "solo: the topic 'a' no longer has the warning 'w'",
+      "solo: the topic 'c' takes over from 'a', but lacks its warning 'w'",
       "solo: the topic 'b' is removed",
       "solo: the topic 'c' is new",
       "solo: button 2 moves from 'b' to 'c'",
