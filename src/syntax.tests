@@ -59,3 +59,7 @@ test "a button may say which topics it was taken from" {
   expect read_button("7 replaces a b") == ButtonLine { number: 7, replaces: ["a", "b"] }
   expect read_button(each("7 replaces", "7 from a", "7 replaces A")) fails Invalid { .. }
 }
+
+test "a backslash works in a link's label too" {
+  expect read_spans(`[[a|Mail \@home]]`) == [:link("a", "Mail @home")]
+}
