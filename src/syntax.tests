@@ -63,3 +63,21 @@ test "a button may say which topics it was taken from" {
 test "a backslash works in a link's label too" {
   expect read_spans(`[[a|Mail \@home]]`) == [:link("a", "Mail @home")]
 }
+
+table Sign  | written: Str | shown: Str {
+  at        | `\@`         | "@"
+  bracket   | `\[`         | "["
+  slash     | `\/`         | "/"
+  backslash | `\\`         | `\`
+  no_escape | `\n`         | `\n`
+  bar       | "|"          | "|"
+  letter    | "é"          | "é"
+}
+
+test "text means the same before, inside and after a link" (first: Sign, others: List<Sign>) {
+  signs = [first] + others
+  written = signs.map(sign => sign.written).join("")
+  shown = signs.map(sign => sign.shown).join("")
+  expect read_spans("{written}[[a|{written}]]{written}")
+    == [:words(shown), :link("a", shown), :words(shown)]
+}
