@@ -40,6 +40,8 @@
 - Characters that can't be seen by themselves, such as no-break spaces, variation selectors and stray
   accents, don't stop a line from being blank, a comment or a directive. In a line of text they're kept.
   A title, name, index term, step, item or label that has nothing else is a mistake.
+- A link ends at its first `]]`, so a label that ends in `]` needs a space after it. Titles and index
+  terms are taken as written, with no links or backslash escapes.
 - A mistake in a link is reported at the first line of its paragraph, step or item.
 - Index terms that differ only in case share an entry. Sorting and searching ignore case and accents.
 - Text is wrapped at spaces to 80 columns. Control characters and marks of text direction are

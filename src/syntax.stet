@@ -119,36 +119,42 @@ pub fn Condition.select(self, models: Set<Text>) -> Set<Text> {
 
 // Splits a block's text at its links, which are written [[id]] or [[id|label]].
 pub fn read_spans(text: Str) -> List<Span> {
-  var spans = List<Span>(), words = "", rest = text
-  while not rest.is_empty() {
-    special_at = rest.find_in(special) else rest.size
+  var spans = List<Span>(), rest = text
+  loop {
+    (words, opened) = cut_at_link(rest)
+    if not words.is_empty() { spans.push(:words(words)) }
+    inside = opened else return spans
+    (link, after) = inside.cut_text("]]")
+    rest = after else fail Invalid { message: "a link has no closing ]]" }
+    spans.push(read_link(link))
+  }
+}
+
+// Returns the words before the first [[, with their escapes undone, and what follows it.
+fn cut_at_link(text: Str) -> (Text, Str?) {
+  var words = "", rest = text
+  while rest.find_in(special) is some(special_at) {
     words.add(rest[..special_at])
     rest = rest[special_at..]
-
-    if rest.strip_prefix("[[") is some(inside) {
-      (link, after) = inside.cut_text("]]")
-      rest = after else fail Invalid { message: "a link has no closing ]]" }
-      if not words.is_empty() { spans.push(:words(replace(edit words, ""))) }
-      spans.push(read_link(link))
-    } else if not rest.is_empty() {
-      if rest[0] == '\\' and rest.get(1) is some('\\' | '[' | '@' | '/') { rest = rest[1..] }
-      words.add(rest[..1])
-      rest = rest[1..]
-    }
+    if rest.strip_prefix("[[") is some(inside) { return (words, inside) }
+    if rest[0] == '\\' and rest.get(1) is some('\\' | '[' | '@' | '/') { rest = rest[1..] }
+    words.add(rest[..1])
+    rest = rest[1..]
   }
 
-  if not words.is_empty() { spans.push(:words(words)) }
-  spans
+  words.add(rest)
+  (words, none)
 }
 
 const special = ascii_set("[\\")
 
 fn read_link(link: Str) -> Span {
   (id, rest) = link.cut('|')
-  label = rest else return :link(read_id(id.trim()), none)
-  if looks_blank(label) { fail Invalid { message: "a link's label is empty" } }
+  written = rest else return :link(read_id(id.trim()), none)
+  (label, opened) = cut_at_link(written.trim())
 
   // This would be two links, of which the first was never closed.
-  if label.contains("[[") { fail Invalid { message: "a link has no closing ]]" } }
-  :link(read_id(id.trim()), label.trim())
+  if opened is not none { fail Invalid { message: "a link has no closing ]]" } }
+  if looks_blank(label) { fail Invalid { message: "a link's label is empty" } }
+  :link(read_id(id.trim()), label)
 }
