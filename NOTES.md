@@ -1,6 +1,19 @@
 # Notes
 
 ## Open questions
+- **Should a model keep its buttons while it's out of the manual?** It doesn't, which can break rule 1.
+  If edition 2 has no `solo`, edition 3 can bring it back with `--new-model solo` and none of edition
+  1's buttons, and `check` of 2 against 3 passes. Copying edition 1's `solo.hlp` into the `--shipped`
+  folder keeps them. The alternative is for each edition to carry the files of discontinued models.
+- **Should `check` fail for a model that the shipped folder lacks?** It lists the model as new, and
+  passes. So if that file was lost, or a copy renamed it `SOLO.HLP`, its buttons aren't checked. The
+  alternative is to ask for `--new-model`, as `build` does.
+- **Should `check` refuse an older edition?** It doesn't compare edition names. If a button moved from
+  `a` to `b` and later back, the file that has it at `b` still passes as the new one, with the move
+  listed. A hand-forged history passes too, since only a signature could stop that.
+- **Should `check` list changes of wording?** It lists none, even if a warning's text is rewritten.
+- **Should `@requires` in the middle of a line be a mistake?** It's text, so `@step Go. @requires hot`
+  builds without the warning. Refusing it would mean writing `\@` wherever such a word is meant.
 - **Do the machines already have a reader with a format of its own?** SPEC.md names none, so the
   file's layout is ours. A reader has to load the whole file, since it has no table of offsets.
 - **What should a link to an excluded topic do?** The build is refused. Dropping the link would
