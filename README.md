@@ -24,8 +24,9 @@ for each model. If any model has a mistake, it lists the mistakes and writes not
 it only checks. **Keep the folder that you ship,** and give it to the next build as `--shipped`. If
 that folder has no file for a model, name the model with `--new-model ID`.
 
-`check` lists what changed, and fails if a shipped button is lost, or if a shipped model has no new
-file and isn't named with `--discontinued ID`.
+`check` lists the models, topics and buttons that have come, gone or moved, and the warnings that a
+topic or its replacement has lost. It doesn't compare wording. It fails if a shipped button is lost, or
+if a shipped model has no new file and isn't named with `--discontinued ID`.
 
 The exit code is 1 for a mistake in the manual, a failed check or a lookup that finds nothing, and 2
 for arguments or files that can't be used.
@@ -69,8 +70,8 @@ That's in Stet's binary format, which Stet's BYTES guide specifies for readers i
 
 ## What's proved, and what's tested
 
-The proofs begin at the parsed manual. `build` checks it on every run, and refuses it if it has to, so
-what's proved is about the builds that succeed.
+The proofs begin once the manual has been parsed, and are about the builds that succeed. Parsing is only
+tested.
 
 **What's built.** Nothing is written unless every model compiled, and then each model has one file.
 It's compiled against that model's file in the edition that was read from `--shipped`. Only
@@ -95,21 +96,23 @@ that the contents of a file which passes have a line for every topic.
 
 **What's shown.** When `show` or `press` succeeds, it has printed the topic that was asked for, or that
 the button opens. After the heading come the title and every paragraph and item of every warning that
-the topic lists, in lines marked with `!`, and only then all of the topic's own text. This proof stops
-at the library that wraps text into rows. That it loses no word is only tested, and so is the wording
-of links and headings.
+the topic lists, in lines marked with `!`, and only then all of the topic's own text. The order in which
+the steps and paragraphs are printed is only tested. So are the wording of links and headings, and that
+wrapping text into rows loses no word.
 
 **What's checked.** `check` compares the two editions that it was given, finds a fault exactly when a
-button or a model is lost, and exits with 0 only if it finds none. If each edition is built against the
-one before, a new edition passes the button check against all the earlier ones. `check` believes the new
-file's histories and replacements. Those are proved only of files that `build` made, and the checksum
-doesn't stop a forgery.
+button or a model is lost, and exits with 0 only if it finds none. If each of a model's files is built
+against the one before, the newest passes the button check against all the earlier ones. A model that
+misses an edition and comes back with `--new-model` starts afresh, without its old buttons. `check`
+believes the new file's histories and replacements, however old they are. Those are proved only of files
+that `build` made, and the checksum doesn't stop a forgery.
 
 **Only tested:**
 
 - Parsing the manual and its conditions, accepting every manual that's correct, and the order and
   indentation of the contents. Generated runs of editions are compared with a plain model of the rules.
   They have nested topics, nested `@if` and `@else`, and two warnings with links and conditional text.
+- That no unusual line break or unseen character hides a directive, or passes for a warning's text.
 - The order of warnings and of the index, step numbers, the changes that `check` lists, and what the
   other commands print.
 - Finding the help files in a folder, noticing a damaged one, and reading one that an earlier release
