@@ -290,3 +290,24 @@ test "check doesn't pass just because it found nothing to check" with scenarios 
       == CommandResult { exit_code: 2, stderr: "helpc: .: it has no help files\n" }
   })
 }
+
+test "a repeated --shipped or --out is refused, and nothing is written" with scenarios {
+  with_tool(() => {
+    ship_first_edition()
+    expect run_command("build --first-edition header --out bare").exit_code == 0
+    for (options, repeated) in [
+      ("--shipped v1 --shipped bare --out a", "--shipped"),
+      ("--shipped=v1 --out a --shipped=v1", "--shipped"),
+      ("--shipped v1 --out a --out b", "--out"),
+      ("--first-edition --out a -o b", "--out"),
+    ] {
+      result = run_command("build header topics {options}")
+      expect result.exit_code == 2 and result.stdout == ""
+      expect result.stderr.contains("{repeated} was given twice")
+      expect read_file_bytes("a/duo.hlp") is none and read_file_bytes("b/duo.hlp") is none
+    }
+
+    // This one has no value to lose.
+    expect run_command("build header topics --first-edition --first-edition").exit_code == 0
+  })
+}
