@@ -42,6 +42,7 @@
 - `@replaces` isn't followed in chains. If a replacement is itself replaced before it ships, the new
   line has to name both. Two topics can't replace the same one for the same model.
 - A shipped model that has left the manual doesn't stop a build, which only points it out.
+- `--shipped` and `--out` can each be given only once, even with the same value.
 - `--out` is refused if anything has that name, even an empty folder. Its parent has to exist.
 - A topic whose `@for` names a model that its parent lacks is a mistake.
 - A topic doesn't inherit its parent's warnings.

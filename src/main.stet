@@ -98,7 +98,7 @@ fn main() -> u8 {
     }
   }
 
-  command = cli.read<Command>("helpc") catch e { return cli.report(e) }
+  command = cli.read<Command>("helpc", reject_repeats: true) catch e { return cli.report(e) }
   run(command) catch e {
     return match e {
       Unreadable(unreadable) => report(1, unreadable.mistakes.map(mistake => mistake.describe()))
