@@ -179,3 +179,18 @@ test "wherever words are needed, they have to include something that can be seen
     expect parse_with("{unseen} {unseen}", line_at) fails Unreadable { .. }
   }
 }
+
+test "a @requires within a line is reported at that line" {
+  message = `@requires has to begin a line of its own: to mention it in text, write \@requires`
+  expect mistakes_in("""
+    @procedure drain: Draining
+    // This one @requires care.
+    Mail help@example.com about \\@requires lines.
+    @step Open the valve. @requires hot
+    @step Close
+    the valve. @requires hot
+
+    - @requires hot
+    """)
+    == ["m:4: {message}", "m:6: {message}", "m:8: {message}"]
+}
