@@ -194,3 +194,62 @@ test "a @requires within a line is reported at that line" {
     """)
     == ["m:4: {message}", "m:6: {message}", "m:8: {message}"]
 }
+
+const every_kind_of_line = """
+  @manual M
+  @edition 1
+  @model m: M
+  @warning w: W
+  @item Hot.
+  @topic t: T
+  See [[p|this]].
+  @procedure p: P
+  @under t
+  @for m
+  @button 1 replaces a
+  @replaces b
+  @index i
+  @requires w
+  @if m
+  @step Go
+  on.
+  @else
+  // To do
+  @end
+  """
+
+test "an unescaped @requires anywhere within any line but a comment is a mistake there" {
+  var lines = every_kind_of_line.lines().map(line => "{line}")
+  line_at = each(0..lines.size)
+  line = lines[line_at]
+  for at in 1..=line.size {
+    for stray in [" @requires w ", "@requires", `\\@requires`, `\@requires@requires`] {
+      lines[line_at] = line[..at] + stray + line[at..]
+      expect is_requires_refused(lines, line_at) == not line[..at].starts_with("//")
+    }
+  }
+}
+
+fn is_requires_refused(lines: [Text], line_at: Int) -> Bool {
+  _ = parse([Source { name: "m", text: lines.join("\n") }]) catch Unreadable(e) {
+    place = Place { file: "m", line: line_at + 1 }
+    expect e.mistakes.any(each => each.place == place and each.message.contains("@requires"))
+    return true
+  }
+
+  false
+}
+
+test "a backslash only makes @requires plain where escapes work" {
+  var lines = wording.lines().map(line => "{line}")
+  line_at = each(0..lines.size)
+  has_escapes = lines[line_at] is "@item %" | "@step %" | "[[p|%]]"
+  lines[line_at] = lines[line_at].replace("%", each(`\@requires`, `a \\\@requires \@requires`))
+  expect is_requires_refused(lines, line_at) == not has_escapes
+}
+
+test "the lines after a misplaced @requires aren't blamed for it" {
+  expect mistakes_in("@procedure p: P @requires w\n@step See [[p|a\nb]] @requires w\n@step Go.")
+      .map(mistake => "{mistake[..3]}")
+    == ["m:1", "m:3"]
+}
