@@ -12,8 +12,6 @@
   `a` to `b` and later back, the file that has it at `b` still passes as the new one, with the move
   listed. A hand-forged history passes too, since only a signature could stop that.
 - **Should `check` list changes of wording?** It lists none, even if a warning's text is rewritten.
-- **Should `@requires` in the middle of a line be a mistake?** It's text, so `@step Go. @requires hot`
-  builds without the warning. Refusing it would mean writing `\@` wherever such a word is meant.
 - **Do the machines already have a reader with a format of its own?** SPEC.md names none, so the
   file's layout is ours. A reader has to load the whole file, since it has no table of offsets.
 - **What should a link to an excluded topic do?** The build is refused. Dropping the link would

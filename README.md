@@ -55,6 +55,9 @@ Any other line is text. A paragraph, step or item runs until a blank line or the
 indentation means nothing. `[[ID]]` and `[[ID|label]]` are links. A backslash before `@`, `[`, `/` or
 `\` makes that character plain.
 
+Outside a comment, `@requires` is a mistake anywhere but as the line's own directive. To mention it in a
+paragraph, step, item or label, write `\@requires`. Any other `@` within a line is plain.
+
 A link to a topic that a model lacks is a mistake, so put it inside an `@if`. It's also a mistake to
 require a warning that the model lacks, or that has no text for it.
 
@@ -113,6 +116,7 @@ that `build` made, and the checksum doesn't stop a forgery.
   indentation of the contents. Generated runs of editions are compared with a plain model of the rules.
   They have nested topics, nested `@if` and `@else`, and two warnings with links and conditional text.
 - That no unusual line break or unseen character hides a directive, or passes for a warning's text.
+- That a misplaced `@requires` is refused.
 - The order of warnings and of the index, step numbers, the changes that `check` lists, and what the
   other commands print.
 - Finding the help files in a folder, noticing a damaged one, and reading one that an earlier release

@@ -58,18 +58,25 @@ fn Parser.check_header(edit self, start: Place) {
   if @manual.models.is_empty() { @report(start, "the manual has no @model line") }
 }
 
-fn Parser.read_line(edit self, line: Str, place: Place) {
-  match syntax.read_line(line) {
-    :comment => {}
-    :blank => @end_block()
+fn Parser.read_line(edit self, written: Str, place: Place) {
+  line = syntax.read_line(written)
+  if line is :blank | :directive(_, _) { @end_block() }
+
+  // The line is still read, so that those after it aren't blamed too.
+  if line.has_stray_requires() {
+    @report(
+      place,
+      `@requires has to begin a line of its own: to mention it in text, write \@requires`,
+    )
+  }
+
+  match line {
+    :blank | :comment => {}
     :text(text) => {
       edit section = @section else fail Invalid { message: "this text isn't in a topic" }
       section.add_text(text, place)
     }
-    :directive(name, argument) => {
-      @end_block()
-      @read_directive(name, argument, place)
-    }
+    :directive(name, argument) => @read_directive(name, argument, place)
   }
 }
 

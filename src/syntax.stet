@@ -30,6 +30,21 @@ pub fn read_line(source: Str) -> Line {
   :directive(name, argument else "")
 }
 
+// Whether the line has a @requires that's neither its own directive nor escaped.
+pub fn Line.has_stray_requires(self) -> Bool {
+  match self {
+    :blank | :comment => false
+    :text(text) | :directive("step" | "item", text) => has_unescaped(text, "@requires")
+    :directive(_, argument) => argument.contains("@requires")
+  }
+}
+
+// Backslashes escape each other in pairs, so it takes an odd number to escape what follows them.
+fn has_unescaped(text: Str, word: Str) -> Bool {
+  parts = text.split_text(word)
+  parts[..parts.size - 1].any(before => (before.size - before.trim_end_chars("\\").size) % 2 == 0)
+}
+
 // Pasted text often has no-break spaces, halves of emoji and the like. They mustn't turn a
 // @requires line into text, or pass for the text of a warning.
 fn is_unseen(c: Char) -> Bool {
