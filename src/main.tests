@@ -311,3 +311,19 @@ test "a repeated --shipped or --out is refused, and nothing is written" with sce
     expect run_command("build header topics --first-edition --first-edition").exit_code == 0
   })
 }
+
+test "check only passes a model that has no shipped file if it's named as new" with scenarios {
+  with_tool(() => {
+    ship_first_edition()
+    expect run_command("build header topics --shipped v1 --out v2").exit_code == 0
+    scenarios.remove_file("v1/solo.hlp")
+    expect run_command("check v1 v2") == CommandResult {
+      exit_code: 1,
+      stderr: "solo: there's no shipped file: if the model is new, pass --new-model solo\n",
+    }
+
+    expect run_command("check v1 v2 --new-model solo") == CommandResult {
+      stdout: "solo: the model is new\nEvery shipped button reaches its topic or a declared replacement.\n",
+    }
+  })
+}
