@@ -6,10 +6,19 @@ import ./stability
 // A fault breaks the promise about buttons. A change is just for a reviewer to look at.
 pub data Findings { faults: List<Text>, changes: List<Text> }
 
-pub fn compare(shipped: Shipped, new: Map<Text, HelpFile>, discontinued: [Text]) -> Findings {
-  claim result.faults.is_empty() == every model, was in shipped {
+pub fn compare(
+  shipped: Shipped,
+  new: Map<Text, HelpFile>,
+  discontinued: [Text],
+  new_models: [Text],
+) -> Findings {
+  spec loses_nothing = every model, was in shipped {
     if new.get(model) is some(now) { keeps_buttons(was, now) } else { discontinued.has(model) }
   }
+
+  spec skips_only_named = every model, _ in new { shipped.has(model) or new_models.has(model) }
+  spec named_are_new = every model in new_models { new.has(model) and not shipped.has(model) }
+  claim result.faults.is_empty() == (loses_nothing and skips_only_named and named_are_new)
 
   faults = shipped.entry_list().flat_map(entry => {
     model_faults(entry.value, new.get(entry.key), discontinued.has(entry.key))

@@ -5,7 +5,9 @@ const first = "@procedure a: A\n@button 1\n@requires w\n@topic b: B\n@button 2\n
 fn only(file: HelpFile) -> Shipped { Shipped.of_pairs([(file.model, file)]) }
 
 // The new file is compiled without the shipped one, as it would be by mistake.
-fn findings(topics: Str) -> Findings { compare(only(file_of(first)), only(file_of(topics)), []) }
+fn findings(topics: Str) -> Findings {
+  compare(only(file_of(first)), only(file_of(topics)), [], [])
+}
 
 test "an unchanged edition has nothing to report" {
   expect findings(first) == Findings { faults: [], changes: [] }
@@ -37,9 +39,9 @@ test "declared replacements and other differences are only changes" {
 test "a model with no new file is a fault, unless it's discontinued" {
   solo = only(file_of(first, "solo"))
   duo = only(file_of(first, "duo"))
-  expect compare(solo, duo, []).faults
+  expect compare(solo, duo, [], ["duo"]).faults
     == ["solo: there's no new file: if that's intended, pass --discontinued solo"]
-  expect compare(solo, duo, ["solo"]) == Findings {
+  expect compare(solo, duo, ["solo"], ["duo"]) == Findings {
     faults: [],
     changes: ["solo: the model is discontinued", "duo: the model is new"],
   }
@@ -48,7 +50,7 @@ test "a model with no new file is a fault, unless it's discontinued" {
 test "one button's history doesn't excuse another's move" {
   shipped = file_of("@topic a: A\n@button 1\n@button 2")
   new = file_of("@topic a: A\n@topic b: B\n@button 1 replaces a\n@button 2")
-  expect compare(only(shipped), only(new), []).faults
+  expect compare(only(shipped), only(new), [], []).faults
     == ["solo: button 2 opened 'a', and now opens 'b', which isn't its declared replacement"]
 }
 
@@ -56,7 +58,7 @@ test "building against the wrong edition doesn't excuse a move from the right on
   shipped = file_of("@topic a: A\n@button 1")
   never_shipped = file_of("@topic a: A\n@topic b: B\n@button 1")
   new = file_of("@topic a: A\n@topic c: C\n@replaces b", shipped: never_shipped)
-  expect compare(only(shipped), only(new), []).faults
+  expect compare(only(shipped), only(new), [], []).faults
     == ["solo: button 1 opened 'a', and now opens 'c', which isn't its declared replacement"]
 }
 

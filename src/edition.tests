@@ -330,7 +330,7 @@ fn Release.lost_warnings(self, earlier: Release, machine: Machine) -> List<Text>
 }
 
 fn expect_check(earlier: Release, new: Release) {
-  findings = comparison.compare(earlier.files, new.files, [])
+  findings = comparison.compare(earlier.files, new.files, [], [])
   expect findings.faults == []
   expect findings.changes.filter(change => change.contains("warning")).sorted()
     == Machine.all.flat_map(machine => new.lost_warnings(earlier, machine)).sorted()

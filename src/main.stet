@@ -39,7 +39,7 @@ claim before edition.compile(source, shipped) {
 }
 
 // The editions that are compared are the ones on the command line, in that order.
-claim before comparison.compare(shipped, new, discontinued) {
+claim before comparison.compare(shipped, new, discontinued, new_models) {
   last cli.read<Command> returned :check(shipped_file, new_file, options)
     and (any storage.read_edition(path) returned found {
       path == shipped_file.path() and identical(found, shipped)
@@ -48,6 +48,7 @@ claim before comparison.compare(shipped, new, discontinued) {
       path == new_file.path() and identical(found, new)
     })
     and discontinued == options.discontinued
+    and new_models == options.new_models
 }
 
 claim never uses files except [files.read, storage.save_edition]
@@ -78,10 +79,14 @@ data Build {
 
 data Check {
   discontinued: List<Text>,  // a shipped model that needs no new file
+  new_models: List<Text>,    // a model that the shipped edition doesn't have
 }
 
 Command is cli.Cli
-Check is cli.Cli { discontinued as "--discontinued ID" }
+
+Check is cli.Cli {
+  discontinued as "--discontinued ID", new_models as "--new-model ID"
+}
 
 Build is cli.Cli {
   out as "-o --out FOLDER", shipped as "--shipped FOLDER", new_models as "--new-model ID"
@@ -157,7 +162,8 @@ fn build(sources: Sources, options: Build) {
 
 fn check(shipped_path: Path, new_path: Path, options: Check) {
   shipped = storage.read_edition(shipped_path)
-  findings = comparison.compare(shipped, storage.read_edition(new_path), options.discontinued)
+  new = storage.read_edition(new_path)
+  findings = comparison.compare(shipped, new, options.discontinued, options.new_models)
   print(findings.changes)
   if not findings.faults.is_empty() { fail Rejected { reasons: findings.faults } }
   Console.print("Every shipped button reaches its topic or a declared replacement.")
