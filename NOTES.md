@@ -5,9 +5,6 @@
   If edition 2 has no `solo`, edition 3 can bring it back with `--new-model solo` and none of edition
   1's buttons, and `check` of 2 against 3 passes. Copying edition 1's `solo.hlp` into the `--shipped`
   folder keeps them. The alternative is for each edition to carry the files of discontinued models.
-- **Should `check` fail for a model that the shipped folder lacks?** It lists the model as new, and
-  passes. So if that file was lost, or a copy renamed it `SOLO.HLP`, its buttons aren't checked. The
-  alternative is to ask for `--new-model`, as `build` does.
 - **Should `check` refuse an older edition?** It doesn't compare edition names. If a button moved from
   `a` to `b` and later back, the file that has it at `b` still passes as the new one, with the move
   listed. A hand-forged history passes too, since only a signature could stop that.

@@ -26,7 +26,8 @@ that folder has no file for a model, name the model with `--new-model ID`.
 
 `check` lists the models, topics and buttons that have come, gone or moved, and the warnings that a
 topic or its replacement has lost. It doesn't compare wording. It fails if a shipped button is lost, or
-if a shipped model has no new file and isn't named with `--discontinued ID`.
+if a shipped model has no new file and isn't named with `--discontinued ID`. It also fails unless
+`--new-model ID` names exactly the models that have a new file and no shipped one.
 
 The exit code is 1 for a mistake in the manual, a failed check or a lookup that finds nothing, and 2
 for arguments or files that can't be used.
@@ -104,7 +105,8 @@ the steps and paragraphs are printed is only tested. So are the wording of links
 wrapping text into rows loses no word.
 
 **What's checked.** `check` compares the two editions that it was given, finds a fault exactly when a
-button or a model is lost, and exits with 0 only if it finds none. If each of a model's files is built
+button or a model is lost or `--new-model` doesn't name just the models that have nothing to be compared
+with, and exits with 0 only if it finds none. If each of a model's files is built
 against the one before, the newest passes the button check against all the earlier ones. A model that
 misses an edition and comes back with `--new-model` starts afresh, without its old buttons. `check`
 believes the new file's histories and replacements, however old they are. Those are proved only of files

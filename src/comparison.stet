@@ -3,7 +3,7 @@ import ./edition { Shipped }
 import ./help_file { ButtonNumber, HelpFile }
 import ./stability
 
-// A fault breaks the promise about buttons. A change is just for a reviewer to look at.
+// A fault fails the check. A change is just for a reviewer to look at.
 pub data Findings { faults: List<Text>, changes: List<Text> }
 
 pub fn compare(
@@ -34,10 +34,25 @@ pub fn compare(
   }
 
   for model, _ in new {
-    if not shipped.has(model) { changes.push("{model}: the model is new") }
+    if not shipped.has(model) and new_models.has(model) {
+      changes.push("{model}: the model is new")
+    }
   }
 
-  Findings { faults, changes }
+  Findings { faults: faults + naming_faults(shipped, new, new_models), changes }
+}
+
+// A file with nothing to compare it with goes unchecked, so the writers have to say that it's new.
+fn naming_faults(shipped: Shipped, new: Map<Text, HelpFile>, new_models: [Text]) -> List<Text> {
+  unnamed = new.keys().filter(model => not shipped.has(model) and not new_models.has(model))
+  misnamed = new_models.filter(model => shipped.has(model) or not new.has(model))
+  unnamed.map(
+    model => "{model}: there's no shipped file: if the model is new, pass --new-model {model}"
+  )
+    + misnamed.map(model => {
+      reason = if shipped.has(model) { "it has a shipped file" } else { "there's no new file" }
+      "{model}: it's named with --new-model, but {reason}"
+    })
 }
 
 spec fn keeps_buttons(was: HelpFile, now: HelpFile) -> Bool {

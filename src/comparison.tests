@@ -47,6 +47,19 @@ test "a model with no new file is a fault, unless it's discontinued" {
   }
 }
 
+test "just the models that are new have to be named, and changes are listed despite faults" {
+  var new = only(file_of("{first}\n@topic c: C"))
+  for model in ["duo", "pro"] { new[model] = file_of(first, model) }
+  expect compare(only(file_of(first)), new, [], ["solo", "pro", "mini"]) == Findings {
+    faults: [
+      "duo: there's no shipped file: if the model is new, pass --new-model duo",
+      "solo: it's named with --new-model, but it has a shipped file",
+      "mini: it's named with --new-model, but there's no new file",
+    ],
+    changes: ["solo: the topic 'c' is new", "pro: the model is new"],
+  }
+}
+
 test "one button's history doesn't excuse another's move" {
   shipped = file_of("@topic a: A\n@button 1\n@button 2")
   new = file_of("@topic a: A\n@topic b: B\n@button 1 replaces a\n@button 2")
