@@ -79,3 +79,20 @@ test "a procedure that loses a warning as its id changes is listed" {
   expect findings("@procedure c: A\n@replaces a\n@button 1\n@topic b: B\n@button 2").changes
     .has("solo: the topic 'c' takes over from 'a', but lacks its warning 'w'")
 }
+
+test "rewording is listed after the other changes, with warnings first, each sorted by id" {
+  text = "@topic z: Z\n@requires y x\n%\n@topic a: %\n@warning y: Y\nWait %.\n@warning x: %\nHot."
+  shipped = file_of(text.replace("%", "an hour"))
+  new = file_of(text.replace("%", "a minute") + "\n@topic n: N\n@button 1")
+  expect compare(only(shipped), only(new), [], []) == Findings {
+    faults: [],
+    changes: [
+      "solo: the topic 'n' is new",
+      "solo: button 1 is new, and opens 'n'",
+      "solo: the warning 'x' is reworded",
+      "solo: the warning 'y' is reworded",
+      "solo: the topic 'a' is reworded",
+      "solo: the topic 'z' is reworded",
+    ],
+  }
+}
