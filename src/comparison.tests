@@ -96,3 +96,65 @@ test "rewording is listed after the other changes, with warnings first, each sor
     ],
   }
 }
+
+// No two of these read alike. The source may break its line at any ~.
+table Passage | written: Str {
+  paragraph   | "Wait~an~hour."
+  shorter     | "Wait~a~minute."
+  step        | "@step Wait~an~hour."
+  item        | "@item Wait~an~hour."
+  link        | "See~[[a]]~too."
+  other_link  | "See~[[b]]~too."
+  label       | "See~[[a|this~one]]~too."
+  other_label | "See~[[a|that~one]]~too."
+}
+
+type Wording { title: Str, passages: List<Passage> }
+
+fn worded(wording: Wording, gap: Str) -> HelpFile {
+  text = wording.passages.map(passage => passage.written.replace("~", gap)).join("\n\n")
+  warning_text = text.replace("@step", "@item First:")
+  file_of("""
+    @topic a: A
+    @topic b: A
+    @procedure p: {wording.title}
+    @requires w
+    {text}
+    @warning w: {wording.title}
+    {warning_text}
+    @item Take care.
+    """)
+}
+
+test "a topic or warning is reworded exactly when its title or text differs, however it's wrapped" (
+  before: List<Passage>,
+  one: Passage,
+  other: Passage,
+  after: List<Passage>,
+) {
+  was = Wording { title: "Oil", passages: before + [one, other] + after }
+  middles: List<List<Passage>> = [[one, other], [other, one], [one, one], [one], [one, other, one]]
+  for title in ["Oil", "oil"] {
+    for middle in middles {
+      now = Wording { title, passages: before + middle + after }
+      found = compare(only(worded(was, " ")), only(worded(now, " \n\t")), [], [])
+      expect found.faults == []
+      expect found.changes
+        == if was == now {
+          []
+        } else {
+          ["solo: the warning 'w' is reworded", "solo: the topic 'p' is reworded"]
+        }
+    }
+  }
+}
+
+test "a topic isn't reworded along with its warning, its parent or what it links to" {
+  text = "@topic a: %\n@topic b: %\n@topic c: C\n@under a\n@requires w\n[[b]]\n@warning w: W\n%"
+  shipped = file_of(text.replace("%", "Old"))
+  expect compare(only(shipped), only(file_of(text.replace("%", "New"))), [], []).changes == [
+    "solo: the warning 'w' is reworded",
+    "solo: the topic 'a' is reworded",
+    "solo: the topic 'b' is reworded",
+  ]
+}

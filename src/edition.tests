@@ -329,11 +329,52 @@ fn Release.lost_warnings(self, earlier: Release, machine: Machine) -> List<Text>
   lost
 }
 
+// The topics differ only in their links.
+fn Draft.links(self, subject: Subject, machine: Machine) -> List<Part> {
+  @parts_on(machine)
+    .filter(each => each.subject == subject and each.part is :link(_))
+    .map(each => each.part)
+}
+
+// Returns each sentence's number and link, or none if the machine's file lacks the warning.
+fn Draft.sentences(self, hazard: Hazard, machine: Machine) -> List<(Int, Subject?)>? {
+  if not @parts_on(machine).any(each => each.part == :warning(hazard)) { return none }
+  var shown = List<(Int, Subject?)>()
+  for at, sentence in @cautions[hazard].sentences {
+    if meets(machine, sentence.clauses) { shown.push((at, sentence.link)) }
+  }
+
+  shown
+}
+
+fn Draft.rewordings(self, earlier: Draft, machine: Machine) -> List<Text> {
+  hazards = Hazard.all.filter(each => {
+    earlier.sentences(each, machine) is some(was)
+      and @sentences(each, machine) is some(now)
+      and was != now
+  })
+
+  subjects = Subject.all.filter(each => {
+    earlier.has(each, machine)
+      and @has(each, machine)
+      and earlier.links(each, machine) != @links(each, machine)
+  })
+
+  hazards.map(each => "{machine.name}: the warning '{each.name}' is reworded")
+    + subjects.map(each => "{machine.name}: the topic '{each.name}' is reworded")
+}
+
 fn expect_check(earlier: Release, new: Release) {
   findings = comparison.compare(earlier.files, new.files, [], [])
+  expected = Machine.all.flat_map(machine => {
+    new.lost_warnings(earlier, machine) + new.draft.rewordings(earlier.draft, machine)
+  })
+
   expect findings.faults == []
-  expect findings.changes.filter(change => change.contains("warning")).sorted()
-    == Machine.all.flat_map(machine => new.lost_warnings(earlier, machine)).sorted()
+  expect findings.changes
+      .filter(change => change.contains("warning") or change.contains("reworded"))
+      .sorted()
+    == expected.sorted()
 }
 
 const button_and_warning: List<Edit> = [
