@@ -8,7 +8,6 @@
 - **Should `check` refuse an older edition?** It doesn't compare edition names. If a button moved from
   `a` to `b` and later back, the file that has it at `b` still passes as the new one, with the move
   listed. A hand-forged history passes too, since only a signature could stop that.
-- **Should `check` list changes of wording?** It lists none, even if a warning's text is rewritten.
 - **Do the machines already have a reader with a format of its own?** SPEC.md names none, so the
   file's layout is ours. A reader has to load the whole file, since it has no table of offsets.
 - **What should a link to an excluded topic do?** The build is refused. Dropping the link would
@@ -52,6 +51,8 @@
 - A link ends at its first `]]`, so a label that ends in `]` needs a space after it. Titles and index
   terms are taken as written, with no links or backslash escapes.
 - A mistake in a link is reported at the first line of its paragraph, step or item.
+- A link with a new target or label is rewording, and so is a paragraph that becomes a step or an item.
+  Changing only `@topic` to `@procedure`, or an index term, isn't.
 - Index terms that differ only in case share an entry. Sorting and searching ignore case and accents.
 - Text is wrapped at spaces to 80 columns. Control characters and marks of text direction are
   displayed as U+FFFD.

@@ -25,9 +25,12 @@ it only checks. **Keep the folder that you ship,** and give it to the next build
 that folder has no file for a model, name the model with `--new-model ID`.
 
 `check` lists the models, topics and buttons that have come, gone or moved, and the warnings that a
-topic or its replacement has lost. It doesn't compare wording. It fails if a shipped button is lost, or
-if a shipped model has no new file and isn't named with `--discontinued ID`. It also fails unless
-`--new-model ID` names exactly the models that have a new file and no shipped one.
+topic or its replacement has lost. After a model's other changes come the warnings, and then the topics,
+whose own title or text is reworded. Rewrapping the source's lines isn't rewording.
+
+`check` fails if a shipped button is lost, or if a shipped model has no new file and isn't named with
+`--discontinued ID`. It also fails unless `--new-model ID` names exactly the models that have a new file
+and no shipped one.
 
 The exit code is 1 for a mistake in the manual, a failed check or a lookup that finds nothing, and 2
 for arguments or files that can't be used.

@@ -106,7 +106,26 @@ fn changes_between(was: HelpFile, now: HelpFile) -> List<Text> {
     }
   }
 
-  changes
+  changes + rewordings(was, now)
+}
+
+// A page has only the ids of its warnings, parent and linked topics, so their wording doesn't
+// count.
+fn rewordings(was: HelpFile, now: HelpFile) -> List<Text> {
+  warnings = was.warnings.keys().filter(id => {
+    shipped = was.warnings[id]
+    now.warnings.get(id) is some(notice)
+      and (notice.title != shipped.title or notice.blocks != shipped.blocks)
+  })
+
+  topics = was.topics.keys().filter(id => {
+    shipped = was.topics[id]
+    now.topics.get(id) is some(page)
+      and (page.title != shipped.title or page.blocks != shipped.blocks)
+  })
+
+  warnings.sorted().map(id => "the warning '{id}' is reworded")
+    + topics.sorted().map(id => "the topic '{id}' is reworded")
 }
 
 fn lost_warnings(was: HelpFile, now: HelpFile) -> List<Text> {
