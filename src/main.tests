@@ -327,3 +327,93 @@ test "check only passes a model that has no shipped file if it's named as new" w
     }
   })
 }
+
+const passed = "Every shipped button reaches its topic or a declared replacement.\n"
+
+const presses_1 = """
+  @manual Presses
+  @edition 1
+  @model solo: Solo
+  @model duo: Duo
+  @warning hot: Hot oil
+  Wait an hour.
+  @procedure drain: Draining
+  @button 10
+  @requires hot
+  @step Open the valve.
+  @topic tray: The tray
+  @for solo
+  @button 20
+  Empty it.
+  """
+
+const presses_2 = """
+  @manual Presses
+  @edition 2
+  @model duo: Duo
+  @warning hot: Hot oil
+  Wait an hour.
+  @procedure drain: Draining
+  @requires hot
+  @step Open the valve.
+  """
+
+const presses_3 = """
+  @manual Presses
+  @edition 3
+  @model solo: Solo
+  @model duo: Duo
+  @model pro: Pro
+  @warning hot: Hot oil
+  Wait a minute.
+  @procedure drain: Draining
+  @replaces tray
+  @requires hot
+  @step Open
+  the valve.
+  @if solo
+  @step Empty the tray.
+  @end
+  """
+
+test "a model that misses an edition comes back with its buttons" with scenarios {
+  with_tool(() => {
+    write_file("e1", presses_1)
+    write_file("e2", presses_2)
+    write_file("e3", presses_3)
+    expect run_command("build e1 --first-edition --out v1")
+      == CommandResult { stdout: "solo.hlp: 2 topics, 2 buttons\nduo.hlp: 1 topic, 1 button\n" }
+    expect run_command("build e2 --shipped v1 --out v2") == CommandResult {
+      stdout: "duo.hlp: 1 topic, 1 button\nsolo.hlp: not built, since the manual no longer has this model\n",
+    }
+
+    expect run_command("build e3 --shipped v2 --new-model solo --new-model pro") == CommandResult {
+      exit_code: 1,
+      stderr: "the model 'solo' isn't new: it has a shipped file\n",
+    }
+
+    expect run_command("build e3 --shipped v2 --new-model pro --out v3") == CommandResult {
+      stdout: "solo.hlp: 1 topic, 2 buttons\nduo.hlp: 1 topic, 1 button\npro.hlp: 1 topic, 0 buttons\n",
+    }
+
+    for button in [10, 20] {
+      expect run_command("press v3/solo.hlp {button}").stdout.starts_with("Draining\n")
+    }
+
+    changes = """
+      duo: the warning 'hot' is reworded
+      solo: the topic 'tray' is removed
+      solo: button 20 moves from 'tray' to 'drain'
+      solo: the warning 'hot' is reworded
+      solo: the topic 'drain' is reworded
+      """
+    expect run_command("check v2 v3") == CommandResult {
+      exit_code: 1,
+      stdout: "{changes}\n",
+      stderr: "pro: there's no shipped file: if the model is new, pass --new-model pro\n",
+    }
+
+    expect run_command("check v2 v3 --new-model pro")
+      == CommandResult { stdout: "{changes}\npro: the model is new\n{passed}" }
+  })
+}
