@@ -1,10 +1,9 @@
 # Notes
 
 ## Open questions
-- **Should a model keep its buttons while it's out of the manual?** It doesn't, which can break rule 1.
-  If edition 2 has no `solo`, edition 3 can bring it back with `--new-model solo` and none of edition
-  1's buttons, and `check` of 2 against 3 passes. Copying edition 1's `solo.hlp` into the `--shipped`
-  folder keeps them. The alternative is for each edition to carry the files of discontinued models.
+- **What if a new edition has a different kept file for a model that's still out?** That takes a build
+  against the wrong folder, or a copy by hand. If the file still has the model's buttons, `check` says
+  nothing. If not, it counts the kept file as lacking, because of rule 1, and asks for `--discontinued`.
 - **Should `check` refuse an older edition?** It doesn't compare edition names. If a button moved from
   `a` to `b` and later back, the file that has it at `b` still passes as the new one, with the move
   listed. A hand-forged history passes too, since only a signature could stop that.
@@ -19,13 +18,16 @@
   that a button moves to, lacks one of the old topic's warnings.
 
 ## Rules that must always hold
-1. A help button that has ever shipped still opens its topic, or a replacement that we declared.
+1. If each edition is built against the one before, a help button that has ever shipped still opens its
+   topic, or a replacement that we declared, even after its model has missed editions.
 2. No link, index entry or button leads to a topic that the machine's file doesn't have.
 3. Nobody is shown a procedure without first being shown the warnings that it requires.
 4. A machine's file has all the topics that apply to its model, and no others.
 5. A help file reads back as it was compiled, and a damaged one is refused and not shown. So is one
    that refers to what it doesn't have, or whose parents form a cycle.
-6. A build writes the whole edition or nothing, and never changes a help file that's already there.
+6. A build writes the whole edition, with its kept files, or nothing. It never changes a help file
+   that's already there.
+7. `check` never passes a model's new file unchecked, unless the model was named as new.
 
 ## Other rules
 - Button numbers belong to each model, so one number may open different topics on different models.
@@ -35,7 +37,9 @@
   `@button N replaces ID` line moves it again.
 - `@replaces` isn't followed in chains. If a replacement is itself replaced before it ships, the new
   line has to name both. Two topics can't replace the same one for the same model.
-- A shipped model that has left the manual doesn't stop a build, which only points it out.
+- A shipped model that leaves the manual doesn't stop a build, which only points it out, that one time.
+- `check` says nothing of a kept file whose model the shipped edition doesn't have at all. With
+  `--discontinued`, it doesn't ask for a kept file.
 - `--shipped` and `--out` can each be given only once, even with the same value.
 - `--out` is refused if anything has that name, even an empty folder. Its parent has to exist.
 - A topic whose `@for` names a model that its parent lacks is a mistake.
@@ -57,4 +61,5 @@
 - Text is wrapped at spaces to 80 columns. Control characters and marks of text direction are
   displayed as U+FFFD.
 - In an edition's folder, only names that end in `.hlp` and don't begin with a dot are read. Each has
-  to be named for its model, and there has to be at least one.
+  to be named for its model. The same goes for `discontinued/`, and a model can't be in both places.
+  There has to be at least one file outside that subfolder. A plain file called `discontinued` is ignored.

@@ -24,13 +24,18 @@ for each model. If any model has a mistake, it lists the mistakes and writes not
 it only checks. **Keep the folder that you ship,** and give it to the next build as `--shipped`. If
 that folder has no file for a model, name the model with `--new-model ID`.
 
+While a model is out of the manual, each new folder keeps its last shipped file, unchanged, as
+`discontinued/MODEL.hlp`. If the model returns, it's built and checked against that file, and isn't new.
+**Only what the shipped folder holds is remembered.** If an older folder has no file for a model that had
+already left, copy that model's last file into its `discontinued/` before you build against it.
+
 `check` lists the models, topics and buttons that have come, gone or moved, and the warnings that a
 topic or its replacement has lost. After a model's other changes come the warnings, and then the topics,
 whose own title or text is reworded. Rewrapping the source's lines isn't rewording.
 
 `check` fails if a shipped button is lost, or if a shipped model has no new file and isn't named with
 `--discontinued ID`. It also fails unless `--new-model ID` names exactly the models that have a new file
-and no shipped one.
+and no shipped or kept one. It says nothing more of a model that stays out, unless its kept file is lost.
 
 The exit code is 1 for a mistake in the manual, a failed check or a lookup that finds nothing, and 2
 for arguments or files that can't be used.
@@ -82,8 +87,9 @@ tested.
 
 **What's built.** Nothing is written unless every model compiled, and then each model has one file.
 It's compiled against that model's file in the edition that was read from `--shipped`. Only
-`--first-edition` or `--new-model` lets a model go without one. In each file that's passed on to be
-saved:
+`--first-edition` or `--new-model` lets a model go without one. For each model that was read and that
+the manual lacks, and for no other, the contents that were read are passed on to be kept. In each new file
+that's passed on to be saved:
 
 - Every shipped button opens the same topic, or a replacement that the manual declares for that model.
   Each `@button` line for the model opens the topic that it's in, and there are no other buttons.
@@ -107,13 +113,13 @@ the topic lists, in lines marked with `!`, and only then all of the topic's own 
 the steps and paragraphs are printed is only tested. So are the wording of links and headings, and that
 wrapping text into rows loses no word.
 
-**What's checked.** `check` compares the two editions that it was given, finds a fault exactly when a
-button or a model is lost or `--new-model` doesn't name just the models that have nothing to be compared
-with, and exits with 0 only if it finds none. If each of a model's files is built
-against the one before, the newest passes the button check against all the earlier ones. A model that
-misses an edition and comes back with `--new-model` starts afresh, without its old buttons. `check`
-believes the new file's histories and replacements, however old they are. Those are proved only of files
-that `build` made, and the checksum doesn't stop a forgery.
+**What's checked.** `check` compares the two editions that it was given. It finds a fault exactly when a
+button or a model is lost, or `--new-model` doesn't name just the models whose new files have nothing to be
+compared with. It exits with 0 only if it finds none. If each of a model's files is built against the one
+before, the newest passes the button check against all the earlier ones. That a kept file gets from one
+folder to the next, through editions that its model misses, is only tested. `check` believes the new
+file's histories and replacements, however old they are. Those are proved only of files that `build` made,
+and the checksum doesn't stop a forgery.
 
 **Only tested:**
 
@@ -124,8 +130,8 @@ that `build` made, and the checksum doesn't stop a forgery.
 - That a misplaced `@requires` is refused.
 - The order of warnings and of the index, step numbers, the changes that `check` lists, and what the
   other commands print.
-- Finding the help files in a folder, noticing a damaged one, and reading one that an earlier release
-  wrote.
-- Saving each file under its model's name, writing the folder whole despite a crash, and leaving alone
-  whatever already has its name.
+- Finding the help files in a folder and its `discontinued/`, noticing a damaged one, and reading one that
+  an earlier release wrote.
+- Saving each new or kept file under its model's name, writing the folder whole despite a crash, and
+  leaving alone whatever already has its name.
 - Size: a script builds 20,000 procedures for 10 models. It isn't proved that the program never panics.

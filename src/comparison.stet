@@ -1,5 +1,5 @@
 // Checks a new edition against a shipped one, from their help files alone.
-import ./edition { Shipped }
+import ./edition { Edition, Stored }
 import ./help_file { ButtonNumber, HelpFile }
 import ./stability
 
@@ -7,34 +7,40 @@ import ./stability
 pub data Findings { faults: List<Text>, changes: List<Text> }
 
 pub fn compare(
-  shipped: Shipped,
-  new: Map<Text, HelpFile>,
+  shipped: Edition,
+  new: Edition,
   discontinued: [Text],
   new_models: [Text],
 ) -> Findings {
   spec loses_nothing = every model, was in shipped {
-    if new.get(model) is some(now) { keeps_buttons(was, now) } else { discontinued.has(model) }
+    is_accounted_for(was, new.get(model), discontinued.has(model))
   }
 
-  spec skips_only_named = every model, _ in new { shipped.has(model) or new_models.has(model) }
-  spec named_are_new = every model in new_models { new.has(model) and not shipped.has(model) }
+  spec skips_only_named = every model, now in new {
+    now.is_kept or shipped.has(model) or new_models.has(model)
+  }
+
+  spec named_are_new = every model in new_models {
+    new.get(model) is some(now) and not now.is_kept and not shipped.has(model)
+  }
+
   claim result.faults.is_empty() == (loses_nothing and skips_only_named and named_are_new)
 
-  faults = shipped.entry_list().flat_map(entry => {
-    model_faults(entry.value, new.get(entry.key), discontinued.has(entry.key))
+  faults = shipped.keys().flat_map(model => {
+    model_faults(shipped[model], new.get(model), discontinued.has(model))
   })
 
   var changes = List<Text>()
   for model, was in shipped {
-    if new.get(model) is some(now) {
-      changes.append(changes_between(was, now).map(change => "{model}: {change}"))
-    } else if discontinued.has(model) {
+    if is_built(model, new) {
+      changes.append(changes_between(was.file, new[model].file).map(change => "{model}: {change}"))
+    } else if discontinued.has(model) and not stays_out(was, new.get(model)) {
       changes.push("{model}: the model is discontinued")
     }
   }
 
   for model, _ in new {
-    if not shipped.has(model) and new_models.has(model) {
+    if is_new(model, shipped, new) and new_models.has(model) {
       changes.push("{model}: the model is new")
     }
   }
@@ -42,10 +48,23 @@ pub fn compare(
   Findings { faults: faults + naming_faults(shipped, new, new_models), changes }
 }
 
+fn is_built(model: Str, files: Edition) -> Bool {
+  files.get(model) is some(stored) and not stored.is_kept
+}
+
+fn is_new(model: Str, shipped: Edition, new: Edition) -> Bool {
+  is_built(model, new) and not shipped.has(model)
+}
+
+// The model had already left, and the new edition still remembers its buttons.
+fn stays_out(was: Stored, new: read Stored?) -> Bool {
+  was.is_kept and new is some(now) and now.is_kept and button_faults(was.file, now.file).is_empty()
+}
+
 // A file with nothing to compare it with goes unchecked, so the writers have to say that it's new.
-fn naming_faults(shipped: Shipped, new: Map<Text, HelpFile>, new_models: [Text]) -> List<Text> {
-  unnamed = new.keys().filter(model => not shipped.has(model) and not new_models.has(model))
-  misnamed = new_models.filter(model => shipped.has(model) or not new.has(model))
+fn naming_faults(shipped: Edition, new: Edition, new_models: [Text]) -> List<Text> {
+  unnamed = new.keys().filter(model => is_new(model, shipped, new) and not new_models.has(model))
+  misnamed = new_models.filter(model => not is_new(model, shipped, new))
   unnamed.map(
     model => "{model}: there's no shipped file: if the model is new, pass --new-model {model}"
   )
@@ -53,6 +72,15 @@ fn naming_faults(shipped: Shipped, new: Map<Text, HelpFile>, new_models: [Text])
       reason = if shipped.has(model) { "it has a shipped file" } else { "there's no new file" }
       "{model}: it's named with --new-model, but {reason}"
     })
+}
+
+spec fn is_accounted_for(was: Stored, new: Stored?, is_discontinued: Bool) -> Bool {
+  now = new else return is_discontinued
+  if now.is_kept {
+    is_discontinued or (was.is_kept and keeps_buttons(was.file, now.file))
+  } else {
+    keeps_buttons(was.file, now.file)
+  }
 }
 
 spec fn keeps_buttons(was: HelpFile, now: HelpFile) -> Bool {
@@ -64,16 +92,23 @@ spec fn keeps_buttons(was: HelpFile, now: HelpFile) -> Bool {
   }
 }
 
-fn model_faults(was: HelpFile, new: read HelpFile?, is_discontinued: Bool) -> List<Text> {
-  claim result.is_empty()
-    == if new is some(now) { keeps_buttons(was, now) } else { is_discontinued }
+fn model_faults(was: Stored, new: read Stored?, is_discontinued: Bool) -> List<Text> {
+  claim result.is_empty() == is_accounted_for(was, new, is_discontinued)
 
-  now = new
-    else return if is_discontinued {
-      []
-    } else {
-      ["{was.model}: there's no new file: if that's intended, pass --discontinued {was.model}"]
-    }
+  if new is some(now) and not now.is_kept { return button_faults(was.file, now.file) }
+  if is_discontinued or stays_out(was, new) { return [] }
+  model = was.file.model
+  loss = if was.is_kept and new is not none {
+    "its kept file is replaced by one that loses buttons"
+  } else {
+    "there's no new file"
+  }
+
+  ["{model}: {loss}: if that's intended, pass --discontinued {model}"]
+}
+
+fn button_faults(was: HelpFile, now: HelpFile) -> List<Text> {
+  claim result.is_empty() == keeps_buttons(was, now)
 
   was.buttons.filter_map((number, button) => {
     button_fault(number, button.topic, now).map(fault => "{was.model}: {fault}")

@@ -1,8 +1,8 @@
-import ./samples { file_of }
+import ./samples { edition_of, file_of }
 
 const first = "@procedure a: A\n@button 1\n@requires w\n@topic b: B\n@button 2\n@warning w: W\nHot."
 
-fn only(file: HelpFile) -> Shipped { Shipped.of_pairs([(file.model, file)]) }
+fn only(file: HelpFile) -> Edition { edition_of([file]) }
 
 // The new file is compiled without the shipped one, as it would be by mistake.
 fn findings(topics: Str) -> Findings {
@@ -48,8 +48,7 @@ test "a model with no new file is a fault, unless it's discontinued" {
 }
 
 test "just the models that are new have to be named, and changes are listed despite faults" {
-  var new = only(file_of("{first}\n@topic c: C"))
-  for model in ["duo", "pro"] { new[model] = file_of(first, model) }
+  new = edition_of([file_of("{first}\n@topic c: C"), file_of(first, "duo"), file_of(first, "pro")])
   expect compare(only(file_of(first)), new, [], ["solo", "pro", "mini"]) == Findings {
     faults: [
       "duo: there's no shipped file: if the model is new, pass --new-model duo",

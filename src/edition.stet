@@ -6,12 +6,41 @@ import ./stability
 
 pub data Rejected { reasons: List<Text> }
 
-// The edition that's already on machines, by model.
-pub type Shipped = Map<Text, HelpFile>
+// An edition as it was read, by model. Its kept files come last.
+pub type Edition = Map<Text, Stored>
+
+pub data Stored {
+  file: HelpFile,
+  // A file can be encoded in more than one way, so it takes these to pass it on unchanged.
+  contents: List<u8>,
+  // Whether it's the last file of a model that has left the manual.
+  is_kept: Bool = false,
+}
+
+// The contents of the files that a new edition keeps, by model.
+pub type KeptFiles = Map<Text, List<u8>>
+
+// A model that's out of the manual may come back, and will then need its buttons.
+pub fn files_to_keep(source: Manual, shipped: Edition) -> KeptFiles {
+  claim keeps_absent_models(result, source, shipped)
+
+  var kept = KeptFiles()
+  for model, stored in shipped {
+    if not source.models.has(model) { kept[model] = stored.contents }
+  }
+
+  kept
+}
+
+pub spec fn keeps_absent_models(kept: KeptFiles, source: Manual, shipped: Edition) -> Bool {
+  (every model, stored in shipped {
+    source.models.has(model) or kept.get(model) == stored.contents
+  }) and every model, _ in kept { shipped.has(model) and not source.models.has(model) }
+}
 
 // A missing file would mean that nothing keeps that model's buttons, so it's only accepted for a
 // model that the writers say is new.
-pub fn check_baseline(source: Manual, shipped: Shipped, new_models: [Text]) {
+pub fn check_baseline(source: Manual, shipped: Edition, new_models: [Text]) {
   claim if succeeds {
     every model, _ in source.models { shipped.has(model) != new_models.has(model) }
   }
@@ -30,7 +59,7 @@ pub fn check_baseline(source: Manual, shipped: Shipped, new_models: [Text]) {
   if not reasons.is_empty() { fail Rejected { reasons } }
 }
 
-pub fn compile(source: Manual, shipped: Shipped) -> List<HelpFile> {
+pub fn compile(source: Manual, shipped: Edition) -> List<HelpFile> {
   claim if succeeds { is_edition_of(result, source, shipped) }
 
   var files = List<HelpFile>(), models_by_mistake = Map<Mistake, List<Text>>()
@@ -38,7 +67,7 @@ pub fn compile(source: Manual, shipped: Shipped) -> List<HelpFile> {
   for at, model in models {
     invariant if files.size == at { files.map(file => file.model) == models[..at] }
 
-    shipped_buttons = shipped.get(model)?.buttons else Map()
+    shipped_buttons = shipped.get(model)?.file.buttons else Map()
     file = compiler.compile(source, model, shipped_buttons) catch Refused(refused) {
       for mistake in refused.mistakes {
         models_by_mistake.get_or_insert(mistake, []).push_unique(model)
@@ -55,9 +84,9 @@ pub fn compile(source: Manual, shipped: Shipped) -> List<HelpFile> {
 }
 
 // Each model has one file, which was compiled against that same model's shipped buttons.
-pub spec fn is_edition_of(files: [HelpFile], source: Manual, shipped: Shipped) -> Bool {
+pub spec fn is_edition_of(files: [HelpFile], source: Manual, shipped: Edition) -> Bool {
   files.map(file => file.model) == source.models.keys() and every file in files {
-    compiler.is_compiled_from(file, source, shipped.get(file.model)?.buttons else Map())
+    compiler.is_compiled_from(file, source, shipped.get(file.model)?.file.buttons else Map())
   }
 }
 

@@ -1,7 +1,7 @@
 import ./comparison
 import ./display
 import ./parser
-import ./samples { file_of, manual_of }
+import ./samples { edition_of, file_of, manual_of }
 
 test "each model gets a file" {
   expect compile(manual_of("@topic a: A"), Map()).map(file => file.model) == ["solo", "duo", "pro"]
@@ -28,7 +28,7 @@ test "a mistake for any model rejects the edition, and is reported once, in orde
 
 test "each model either has a shipped file or is said to be new" {
   source = manual_of("")
-  shipped = Shipped.of_pairs([("solo", file_of("", "solo")), ("duo", file_of("", "duo"))])
+  shipped = edition_of([file_of("", "solo"), file_of("", "duo")])
   check_baseline(source, shipped, ["pro"])
   expect check_baseline(source, shipped, ["duo", "mini"]) fails Rejected {
     reasons: [
@@ -297,7 +297,7 @@ fn expect_file(file: HelpFile, draft: Draft, machine: Machine, opens: Opens) {
   }
 }
 
-type Release { draft: Draft, opens: Map<Machine, Opens>, files: Shipped }
+type Release { draft: Draft, opens: Map<Machine, Opens>, files: Edition }
 
 // Whether a reader who used to be shown the topic `was` may now be sent to `now`.
 fn Release.leads(self, was: Subject, now: Subject, earlier: Release, machine: Machine) -> Bool {
@@ -403,7 +403,7 @@ fn expect_editions(batches: [List<Edit>], first: [Edit] = button_and_warning) {
     }
 
     expected = Machine.all.filter_map(machine => next.expected(machine, opens[machine]))
-    last = history.last()?.files else Shipped()
+    last = history.last()?.files else Edition()
     if expected.size < Machine.all.size {
       expect compile(manual_of(next.source()), last) fails Rejected { .. }
       continue
@@ -416,7 +416,7 @@ fn expect_editions(batches: [List<Edit>], first: [Edit] = button_and_warning) {
       opens[machine] = expected[at]
     }
 
-    new = Release { draft: next, opens, files: Map.of(files, file => (file.model, file)) }
+    new = Release { draft: next, opens, files: edition_of(files) }
     for earlier in history { expect_check(earlier, new) }
     history.push(new)
     draft = next

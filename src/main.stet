@@ -12,15 +12,23 @@ import ./parser { Source, Unreadable }
 import ./storage { Unusable }
 import ./tree
 
-// All that's ever written is an edition that compiled for every model.
-claim before storage.save_edition(_, files) {
+// All that's ever written is an edition that compiled for every model, and the shipped files of
+// the models that it lacks.
+claim before storage.save_edition(_, files, kept) {
   last edition.compile(source, shipped) returned built
     and identical(built, files)
     and edition.is_edition_of(files, source, shipped)
+    and edition.keeps_absent_models(kept, source, shipped)
 }
 
-// No file is written that a reader would refuse.
-claim before storage.save_edition(_, files) {
+// No shipped model is forgotten, or saved in both places.
+claim before storage.save_edition(_, files, kept) {
+  last edition.compile(_, shipped) returned _
+    and every model, _ in shipped { files.map(file => file.model).has(model) != kept.has(model) }
+}
+
+// No file is built that a reader would refuse.
+claim before storage.save_edition(_, files, _) {
   every file in files { file.is_complete() and tree.is_acyclic(file.topics) }
 }
 
@@ -134,14 +142,16 @@ fn build(sources: Sources, options: Build) {
     text: storage.read_source(file.path()),
   }))
 
-  var shipped = edition.Shipped()
+  var shipped = edition.Edition()
   if options.shipped is some(folder) {
     shipped = storage.read_edition(folder.path())
     edition.check_baseline(source, shipped, options.new_models)
   }
 
   files = edition.compile(source, shipped)
-  if options.out is some(out) { storage.save_edition(out.path(), files) }
+  if options.out is some(out) {
+    storage.save_edition(out.path(), files, edition.files_to_keep(source, shipped))
+  }
 
   for file in files {
     topics = file.topics.size.with_noun("topic", "topics")
@@ -149,8 +159,8 @@ fn build(sources: Sources, options: Build) {
     Console.print("{storage.file_name(file.model)}: {topics}, {buttons}")
   }
 
-  for model, _ in shipped {
-    if not source.models.has(model) {
+  for model, stored in shipped {
+    if not stored.is_kept and not source.models.has(model) {
       print(["{storage.file_name(model)}: not built, since the manual no longer has this model"])
     }
   }

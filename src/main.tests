@@ -1,4 +1,6 @@
 // These tests run the real main on a simulated machine.
+import bytes
+import crc
 import server/scenarios {
   CommandResult, check_all_or_nothing, check_concurrent, read_file_bytes, run_command,
   start_command, write_file,
@@ -495,4 +497,121 @@ test "however models come and go, each has every button that it ever shipped" (l
 test "a model can stay out for several editions, and leave again" with scenarios {
   lineups = [Machine.solo, :duo, :duo, :pro, :solo, :duo, :solo]
   with_tool(() => expect_lineups(lineups.map(first => Lineup { first, second: none })))
+}
+
+// Ships v1, and then v2, which keeps solo's file.
+fn discontinue_solo() {
+  ship_first_edition()
+  write_file("header", "@manual Coffee\n@edition 2\n@model duo: Duo")
+  expect run_command("build header topics --shipped v1 --out v2").exit_code == 0
+}
+
+fn contents_of(path: Str) -> List<u8> { read_file_bytes(path) else panic("it was just built") }
+
+test "check needs --discontinued when a model leaves, and again if its kept file is lost"
+    with scenarios {
+  with_tool(() => {
+    discontinue_solo()
+    expect run_command("build header topics --shipped v2 --out v3").exit_code == 0
+    expect run_command("check v2 v3 --discontinued solo") == CommandResult { stdout: passed }
+    expect run_command("check v1/duo.hlp v3") == CommandResult { stdout: passed }
+    expect run_command("check v1/duo.hlp v3 --new-model solo").exit_code == 1
+
+    scenarios.remove_file("v3/discontinued/solo.hlp")
+    for command in ["check v1 v2", "check v2 v3"] {
+      expect run_command(command) == CommandResult {
+        exit_code: 1,
+        stderr: "solo: there's no new file: if that's intended, pass --discontinued solo\n",
+      }
+
+      expect run_command("{command} --discontinued solo")
+        == CommandResult { stdout: "solo: the model is discontinued\n{passed}" }
+    }
+  })
+}
+
+test "a file without the model's buttons doesn't pass for its kept file" with scenarios {
+  with_tool(() => {
+    discontinue_solo()
+    expect run_command("build header topics --shipped v2 --out v3").exit_code == 0
+    write_file("v3/discontinued/solo.hlp", help_file.encode(samples.file_of("@topic care: Care")))
+    expect run_command("check v2 v3") == CommandResult {
+      exit_code: 1,
+      stderr: "solo: its kept file is replaced by one that loses buttons: if that's intended, pass --discontinued solo\n",
+    }
+  })
+}
+
+test "a kept file that's damaged, another model's or in both places is refused" with scenarios {
+  with_tool(() => {
+    discontinue_solo()
+    duo = contents_of("v1/duo.hlp")
+    for (name, size, message) in [
+      ("pro", 20, "v2/discontinued/pro.hlp: it's damaged or cut short"),
+      ("pro", duo.size, "v2/discontinued/pro.hlp: it's the help file of 'duo'"),
+      ("duo", duo.size, "v2: it has both duo.hlp and discontinued/duo.hlp"),
+    ] {
+      write_file("v2/discontinued/{name}.hlp", duo[..size])
+      for command in ["build header topics --shipped v2 --out v3", "check v2 v1", "check v1 v2"] {
+        expect run_command(command) == CommandResult { exit_code: 2, stderr: "helpc: {message}\n" }
+      }
+
+      expect read_file_bytes("v3/duo.hlp") is none
+      scenarios.remove_file("v2/discontinued/{name}.hlp")
+    }
+  })
+}
+
+test "a plain file called discontinued is ignored, and so are other files among the kept"
+    with scenarios {
+  with_tool(() => {
+    discontinue_solo()
+    write_file("v1/discontinued", "Not help.")
+    for name in ["._solo.hlp", "notes", "discontinued/pro.hlp"] {
+      write_file("v2/discontinued/{name}", "Not help.")
+    }
+
+    expect run_command("check v2 v1") == CommandResult { stdout: passed }
+  })
+}
+
+test "a kept file has the same bytes, even if this program would encode it another way"
+    with scenarios {
+  // A record is its number of fields, their names and their values. A button can leave out its
+  // second field, the history, if that's empty.
+  full = concat([[0x82, 0x50, 0x6b, 0xe8, 0x9a], "Dcare", [0x60]])
+  short = concat([[0x81, 0x50, 0x6b], "Dcare"])
+  file = samples.file_of("@topic care: Care\n@button 10")
+  usual = help_file.encode(file)
+  payload = bytes.encode(file).replace(full, short)
+  other = concat([usual[..5], crc.crc32(0, payload).le_bytes(), payload])
+  expect other != usual and help_file.decode(other) == file
+
+  with_tool(() => {
+    discontinue_solo()
+    write_file("other", other)
+    expect run_command("build header --shipped other --new-model duo --out v3").exit_code == 0
+    expect contents_of("v3/discontinued/solo.hlp") == other
+  })
+}
+
+test "a forged file isn't kept where it wouldn't be read again" with scenarios {
+  var file = samples.file_of("")
+  file.model = each("../duo", "a/b", ".a", "")
+  with_tool(() => {
+    write_file("forged", help_file.encode(file))
+    expect run_command("build header --shipped forged --new-model solo --new-model duo --out v1")
+      == CommandResult {
+        exit_code: 2,
+        stderr: "helpc: can't create v1: the model '{file.model}' can't name a file\n",
+      }
+  })
+}
+
+test "whatever fails, an edition is never there without its kept files" with scenarios {
+  with_tool(() => {
+    discontinue_solo()
+    write_file("header", "@manual Coffee\n@edition 3\n@model pro: Pro")
+    check_all_or_nothing("build header --shipped v2 --new-model pro --out v3")
+  })
 }

@@ -1,6 +1,7 @@
 // Helpers for tests that start from a manual's source.
 import unicode
 import ./compiler { Refused }
+import ./edition { Edition, Stored }
 import ./help_file { HelpFile }
 import ./manual { Manual }
 import ./parser { Source }
@@ -15,6 +16,10 @@ pub fn manual_of(topics: Str) -> Manual {
 
 pub fn file_of(topics: Str, model: Str = "solo", shipped: HelpFile? = none) -> HelpFile {
   compiler.compile(manual_of(topics), model, shipped?.buttons else Map())
+}
+
+pub fn edition_of(files: [HelpFile]) -> Edition {
+  Map.of(files, file => (file.model, Stored { file, contents: help_file.encode(file) }))
 }
 
 // Returns the reasons why the model's file can't be compiled.

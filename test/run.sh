@@ -34,6 +34,19 @@ test -z "$(ls -A empty)"
 test -L link
 expect_text plain kept
 
+# The subfolder of kept files is only there while it has one.
+printf '@manual M\n@edition 2\n@model b: B\n' > other
+printf '@manual M\n@edition 3\n@model a: A\n@model b: B\n' > both
+expect_exit 0 "$PROGRAM" build other --shipped v1 --new-model b --out v2
+expect_exit 0 "$PROGRAM" build both --shipped v2 --out v3
+cmp v1/a.hlp v2/discontinued/a.hlp
+test ! -e v1/discontinued
+test ! -e v3/discontinued
+
+# A broken link in its place may have led to some.
+ln -s gone v3/discontinued
+expect_exit 2 "$PROGRAM" build both --shipped v3
+
 expect_exit 2 "$PROGRAM" build --first-edition missing
 expect_text err 'no such file or folder'
 
