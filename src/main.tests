@@ -63,6 +63,15 @@ test "sources that can't be read or parsed are reported" with scenarios {
   })
 }
 
+test "a misplaced @requires stops the build" with scenarios {
+  with_tool(() => {
+    write_file("more", "@procedure drain: Draining\n@step Open\nthe valve. @requires hot")
+    result = run_command("build --first-edition header more --out v1")
+    expect result.exit_code == 1 and result.stdout == ""
+    expect result.stderr.starts_with("more:3: @requires") and read_file_bytes("v1/duo.hlp") is none
+  })
+}
+
 test "build never touches a folder that's already there" with scenarios {
   with_tool(() => {
     expect run_command("build --first-edition header topics --out v1").exit_code == 0
@@ -324,9 +333,8 @@ test "check only passes a model that has no shipped file if it's named as new" w
       stderr: "solo: there's no shipped file: if the model is new, pass --new-model solo\n",
     }
 
-    expect run_command("check v1 v2 --new-model solo") == CommandResult {
-      stdout: "solo: the model is new\nEvery shipped button reaches its topic or a declared replacement.\n",
-    }
+    expect run_command("check v1 v2 --new-model solo")
+      == CommandResult { stdout: "solo: the model is new\n{passed}" }
   })
 }
 

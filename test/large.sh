@@ -1,6 +1,7 @@
 #!/bin/sh
-# Builds and checks two editions of a manual far larger than a real one: 20,000 procedures for 10
-# models. In the second, half of them are gone, and one topic replaces them all.
+# Builds and checks editions of a manual far larger than a real one: 20,000 procedures for 10
+# models. In the second, half of them are gone, and one topic replaces them all. Then all the models
+# leave the manual, and come back.
 set -eu
 
 write_manual() {
@@ -37,3 +38,13 @@ test "$(head -n 1 shown)" = Top
 "$PROGRAM" show v2/m1.hlp t19998 > shown
 grep -qx '! WARNING: Warning 98' shown
 grep -qx ' 6. Close the guard.' shown
+
+printf '@manual Large\n@edition 3\n@model other: Other\n' > three
+"$PROGRAM" build three --shipped v2 --new-model other --out v3 > built
+cmp v2/m9.hlp v3/discontinued/m9.hlp
+sed 's/clicks/stops/; s/Keep clear/Stay clear/' two > four
+"$PROGRAM" build four --shipped v3 --out v4 > built
+grep -qx 'm0.hlp: 8,001 topics, 18,000 buttons' built
+"$PROGRAM" check v3 v4 --discontinued other > changes
+test "$(grep -c '^m1: the warning .* is reworded$' changes)" -eq 50
+test "$(grep -c '^m1: the topic .* is reworded$' changes)" -eq 10000
