@@ -4,18 +4,6 @@
 - **What if a new edition has a different kept file for a model that's still out?** That takes a build
   against the wrong folder, or a copy by hand. If the file still has the model's buttons, `check` says
   nothing. If not, it counts the kept file as lacking, because of rule 1, and asks for `--discontinued`.
-- **Should `check` refuse an older edition?** It doesn't compare edition names. If a button moved from
-  `a` to `b` and later back, the file that has it at `b` still passes as the new one, with the move
-  listed. A hand-forged history passes too, since only a signature could stop that.
-- **Do the machines already have a reader with a format of its own?** SPEC.md names none, so the
-  file's layout is ours. A reader has to load the whole file, since it has no table of offsets.
-- **What should a link to an excluded topic do?** The build is refused. Dropping the link would
-  leave a sentence such as "First do this" that leads nowhere.
-- **What should happen to a procedure whose warning is excluded?** The build is refused. Dropping
-  the procedure would hide the mistake, and the warning's text was written for other machines.
-- **May a new edition stop requiring a warning?** It may, since the manual says what's required.
-  `check` lists that as a change, and doesn't fail. It does the same when a replacement, or the topic
-  that a button moves to, lacks one of the old topic's warnings.
 
 ## Rules that must always hold
 1. If each edition is built against the one before, a help button that has ever shipped still opens its
@@ -37,6 +25,9 @@
   `@button N replaces ID` line moves it again.
 - `@replaces` isn't followed in chains. If a replacement is itself replaced before it ships, the new
   line has to name both. Two topics can't replace the same one for the same model.
+- A new edition may stop requiring a warning. `check` lists that as a change, and doesn't fail. It does
+  the same when a replacement, or the topic that a button moves to, lacks one of the old topic's warnings.
+- `check` doesn't put editions in order, so an older one can pass as the new one.
 - A shipped model that leaves the manual doesn't stop a build, which only points it out, that one time.
 - `check` says nothing of a kept file whose model the shipped edition doesn't have at all. With
   `--discontinued`, it doesn't ask for a kept file.
@@ -54,6 +45,8 @@
   A title, name, index term, step, item or label that has nothing else is a mistake.
 - A link ends at its first `]]`, so a label that ends in `]` needs a space after it. Titles and index
   terms are taken as written, with no links or backslash escapes.
+- A title, name, edition or index term can't have `@requires` in it, even after a backslash. In text,
+  `\\@requires` is a mistake too, since the first backslash escapes the second.
 - A mistake in a link is reported at the first line of its paragraph, step or item.
 - A link with a new target or label is rewording, and so is a paragraph that becomes a step or an item.
   Changing only `@topic` to `@procedure`, or an index term, isn't.
