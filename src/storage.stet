@@ -13,6 +13,7 @@ pub fn read_source(path: Path) -> Text {
 }
 
 pub fn read_help_file(path: Path) -> HelpFile {
+  claim if succeeds { result.is_complete() and tree.is_acyclic(result.topics) }
   claim if succeeds {
     last read_stored(from) returned stored and from == path and identical(stored.file, result)
   }
