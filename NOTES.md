@@ -1,9 +1,7 @@
 # Notes
 
 ## Open questions
-- **What if a new edition has a different kept file for a model that's still out?** That takes a build
-  against the wrong folder, or a copy by hand. If the file still has the model's buttons, `check` says
-  nothing. If not, it counts the kept file as lacking, because of rule 1, and asks for `--discontinued`.
+None.
 
 ## Rules that must always hold
 1. If each edition is built against the one before, a help button that has ever shipped still opens its
@@ -16,6 +14,9 @@
 6. A build writes the whole edition, with its kept files, or nothing. It never changes a help file
    that's already there.
 7. `check` never passes a model's new file unchecked, unless the model was named as new.
+8. A machine never shows another model's value, or a gap or placeholder where its own should be.
+9. Each model's file is, byte for byte, what it would be with its values typed in and each group's
+   models listed by hand.
 
 ## Other rules
 - Button numbers belong to each model, so one number may open different topics on different models.
@@ -31,6 +32,8 @@
 - A shipped model that leaves the manual doesn't stop a build, which only points it out, that one time.
 - `check` says nothing of a kept file whose model the shipped edition doesn't have at all. With
   `--discontinued`, it doesn't ask for a kept file.
+- If a model is still out, and the new edition has a different kept file for it, `check` says nothing so
+  long as that file has the model's buttons. If not, it asks for `--discontinued`.
 - `--shipped` and `--out` can each be given only once, even with the same value.
 - `--out` is refused if anything has that name, even an empty folder. Its parent has to exist.
 - A topic whose `@for` names a model that its parent lacks is a mistake.
@@ -44,10 +47,16 @@
   accents, don't stop a line from being blank, a comment or a directive. In a line of text they're kept.
   A title, name, index term, step, item or label that has nothing else is a mistake.
 - A link ends at its first `]]`, so a label that ends in `]` needs a space after it. Titles and index
-  terms are taken as written, with no links or backslash escapes.
+  terms have no links or backslash escapes, so every `{{` in one begins a value. Nor has the header
+  any escapes, so it can't hold `{{` at all.
 - A title, name, edition or index term can't have `@requires` in it, even after a backslash. In text,
   `\\@requires` is a mistake too, since the first backslash escapes the second.
-- A mistake in a link is reported at the first line of its paragraph, step or item.
+- A mistake in a link, or in a use of a value, is reported at the first line of its paragraph, step or
+  item. Either may run over lines.
+- A use of a value begins at the first `{{`, so `{{{id}}}` is a mistake. In text, write `\{{{id}}}`.
+- A `@value` line may name a group that comes later in the header. Its condition may cover no model.
+- A `@model` after a `@group` or a `@value` is reported at the `@model` line.
+- `values` sorts ids by their characters' codes, so `m10` comes before `m2`.
 - A link with a new target or label is rewording, and so is a paragraph that becomes a step or an item.
   Changing only `@topic` to `@procedure`, or an index term, isn't.
 - Index terms that differ only in case share an entry. Sorting and searching ignore case and accents.
