@@ -47,6 +47,7 @@ A manual is UTF-8 text, like those in [example/](example). Ids are made of `a-z`
 | Line | Meaning |
 |-|-|
 | `@manual Title`, `@edition 2`, `@model duo: Aster Duo` | The header, which comes first. It has a `@model` for each model. |
+| `@group large: duo pro` | Names some models or earlier groups. In any condition, it means what listing its models would. |
 | `@topic ID: Title`, `@procedure ID: Title` | Begins a topic. A procedure is a topic that can have steps. |
 | `@warning ID: Title` | Begins a shared warning, which can have text, items, `@for` and `@if`. |
 | `@under ID` | Puts the topic below an earlier one in the contents. |
@@ -59,6 +60,9 @@ A manual is UTF-8 text, like those in [example/](example). Ids are made of `a-z`
 | `@replaces ID…` | On any model that lacks those topics, this one takes over their shipped buttons. |
 | `@button 120 replaces ID…` | Takes over just that button, even if the other topic is still there. |
 | `// Comment` | Is ignored. |
+
+Groups belong in the header, after the last `@model`. A group's id can't be `not`, a model's or another
+group's. Command-line options take only models.
 
 Any other line is text. A paragraph, step or item runs until a blank line or the next `@` line, and
 indentation means nothing. `[[ID]]` and `[[ID|label]]` are links. A backslash before `@`, `[`, `/` or

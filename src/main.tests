@@ -623,3 +623,14 @@ test "whatever fails, an edition is never there without its kept files" with sce
     check_all_or_nothing("build header --shipped v2 --new-model pro --out v3")
   })
 }
+
+test "an option takes a model, and not a group" with scenarios {
+  with_tool(() => {
+    ship_first_edition()
+    write_file("more", "@model pro: Pro\n@group new: pro")
+    expect run_command("build header more topics --shipped v1 --new-model pro").exit_code == 0
+    refused = run_command("build header more topics --shipped v1 --new-model new")
+    expect refused.exit_code == 1
+    expect refused.stderr.starts_with("the new model 'new' isn't in the manual\n")
+  })
+}

@@ -5,12 +5,16 @@ pub data Manual {
   title: Text,
   edition: Text,
   models: Map<Text, Text>,  // Each model's id, and the name that people know it by.
+  groups: Groups = Map(),
   topics: Map<Text, Topic> = Map(),
   warnings: Map<Text, Warning> = Map(),
 }
 
 // The ids of the models that something applies to. Many lines share one set.
 pub type Models = Frozen<Set<Text>>
+
+// The models of each group, including those that it has through other groups.
+pub type Groups = Map<Text, Set<Text>>
 
 pub data Topic {
   place: Place,

@@ -22,6 +22,7 @@ pub fn parse(sources: [Source]) -> Manual {
 type Parser {
   manual: Manual = Manual { title: "", edition: "", models: Map() },
   is_past_header: Bool = false,
+  models_end: Place? = none,  // The first line that has to come after every @model.
   all_models: Models = Frozen.of(Set<Text>()),
   // The topic or warning that's being read. It has no id if its heading was refused. Its lines are
   // still read, so that they aren't blamed for the heading's mistake.
@@ -82,7 +83,7 @@ fn Parser.read_line(edit self, written: Str, place: Place) {
 
 fn Parser.read_directive(edit self, name: Str, argument: Str, place: Place) {
   // A condition such as "not solo" is worked out as it's read, so it needs all the models.
-  if name is "manual" | "edition" | "model" and @is_past_header {
+  if name is "manual" | "edition" | "model" | "group" and @is_past_header {
     fail Invalid { message: "@{name} has to come before the first topic or warning" }
   }
 
@@ -90,6 +91,7 @@ fn Parser.read_directive(edit self, name: Str, argument: Str, place: Place) {
     "manual" => set_once(edit @manual.title, name, argument)
     "edition" => set_once(edit @manual.edition, name, argument)
     "model" => @add_model(argument)
+    "group" => @add_group(argument, place)
     "topic" => @begin_section(:topic, argument, place)
     "procedure" => @begin_section(:procedure, argument, place)
     "warning" => @begin_section(:warning, argument, place)
@@ -106,6 +108,10 @@ fn set_once(edit field: Text, name: Str, argument: Str) {
 }
 
 fn Parser.add_model(edit self, argument: Str) {
+  if @models_end is some(end) {
+    fail Invalid { message: "@model has to come before the @group at {end.file}:{end.line}" }
+  }
+
   heading = syntax.read_heading(argument)
   if heading.id == "not" { fail Invalid { message: "a model's id can't be 'not'" } }
   if @manual.models.has(heading.id) {
@@ -114,6 +120,21 @@ fn Parser.add_model(edit self, argument: Str) {
 
   @manual.models[heading.id] = heading.title
   @all_models.edit_value(models => { _ = models.add(heading.id) })
+}
+
+fn Parser.add_group(edit self, argument: Str, place: Place) {
+  if @models_end is none { @models_end = place }
+  group = syntax.read_group(argument, @all_models.value, @manual.groups)
+  if group.id == "not" { fail Invalid { message: "a group's id can't be 'not'" } }
+  if @manual.models.has(group.id) {
+    fail Invalid { message: "there's already a model '{group.id}'" }
+  }
+
+  if @manual.groups.has(group.id) {
+    fail Invalid { message: "there's already a group '{group.id}'" }
+  }
+
+  @manual.groups[group.id] = group.models
 }
 
 fn Parser.begin_section(edit self, kind: Kind, argument: Str, place: Place) {

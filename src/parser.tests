@@ -253,3 +253,55 @@ test "the lines after a misplaced @requires aren't blamed for it" {
       .map(mistake => "{mistake[..3]}")
     == ["m:1", "m:3"]
 }
+
+test "in any condition, a group means what listing its models would" {
+  groups = "@group large: duo pro\n@group top : pro\n@group ends: solo top top\n"
+  (named, by_hand) = each(
+    ("large", "duo pro"),
+    ("not large", "not duo pro"),
+    ("ends", "solo pro"),
+    ("top solo", "pro solo"),
+    ("not ends duo", "not solo pro duo"),
+  )
+
+  // The topic's own @for may name a model that its parent lacks.
+  topics = "@topic a: A\n@for duo\n@topic b: B\n@under a\n@for %\n@if %\nYes.\n@else\nNo.\n@end"
+    + "\n@warning w: W\n@for %"
+  grouped = manual_of(groups + topics.replace("%", named))
+  plain = manual_of("\n\n\n" + topics.replace("%", by_hand))
+  expect grouped.topics == plain.topics and grouped.warnings == plain.warnings
+}
+
+test "a group has an id of its own, and names models or earlier groups" {
+  expect mistakes_in("""
+    @group large: duo pro
+    @group large: duo
+    @group solo: duo
+    @group not: duo
+    @group Big: duo
+    @group empty:
+    @group bare
+    @group small: not large
+    @group early: late
+    @group late: late
+    @topic large: A topic's id is no group's
+    """)
+    == [
+      "m:2: there's already a group 'large'",
+      "m:3: there's already a model 'solo'",
+      "m:4: a group's id can't be 'not'",
+      "m:5: 'Big' isn't an id: use a-z, 0-9 and hyphens, and don't begin with a hyphen",
+      "m:6: expected the ids of some models",
+      "m:7: expected an id, a colon and some models",
+      "m:8: there's no model 'not'",
+      "m:9: there's no model 'late'",
+      "m:10: there's no model 'late'",
+    ]
+}
+
+test "a group belongs in the header, after the last model" {
+  expect mistakes_in("@group a: duo\n@model max: Max\n@topic t: T\n@group b: duo") == [
+    "m:2: @model has to come before the @group at m:1",
+    "m:4: @group has to come before the first topic or warning",
+  ]
+}

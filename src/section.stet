@@ -1,6 +1,6 @@
 // Reads the lines of one topic or warning, and keeps track of which models each is for.
 import ./help_file { Block, BlockKind }
-import ./manual { Conditional, Manual, Mistake, Models, Place, Topic, Warning }
+import ./manual { Conditional, Groups, Manual, Mistake, Models, Place, Topic, Warning }
 import ./syntax { Condition, Invalid }
 
 pub type Kind = topic | procedure | warning
@@ -36,9 +36,9 @@ pub fn Section.read_directive(edit self, name: Str, argument: Str, place: Place,
   }
 
   match name {
-    "for" => @set_condition(argument)
+    "for" => @set_condition(argument, earlier.groups)
     "under" => @set_parent(argument, earlier)
-    "if" => @begin_branch(argument, place)
+    "if" => @begin_branch(argument, place, earlier.groups)
     "else" => @switch_branch(argument)
     "end" => @end_branch(argument)
     "button" => @topic.buttons.push(@conditional(syntax.read_button(argument), place))
@@ -90,9 +90,9 @@ pub fn Section.into_warning(take self) -> Warning {
   Warning { place: topic.place, title: topic.title, models: topic.models, blocks: topic.blocks }
 }
 
-fn Section.set_condition(edit self, argument: Str) {
+fn Section.set_condition(edit self, argument: Str, groups: Groups) {
   if @condition is not none { fail Invalid { message: "there's already a @for line" } }
-  @condition = syntax.read_condition(argument, @all_models.value)
+  @condition = syntax.read_condition(argument, @all_models.value, groups)
 }
 
 // Since a parent comes before its children, the contents can't have a cycle.
@@ -114,9 +114,9 @@ fn Section.each_id(self, argument: Str, place: Place) -> List<Conditional<Text>>
   syntax.read_ids(argument).map(id => @conditional(id, place))
 }
 
-fn Section.begin_branch(edit self, argument: Str, place: Place) {
+fn Section.begin_branch(edit self, argument: Str, place: Place, groups: Groups) {
   outer = @current_models()
-  condition = syntax.read_condition(argument, @all_models.value) catch invalid {
+  condition = syntax.read_condition(argument, @all_models.value, groups) catch invalid {
     // The branch still opens, so that its @else and @end aren't blamed too.
     @branches.push(Branch { place, models: outer, otherwise: outer })
     fail invalid

@@ -1,7 +1,7 @@
 // The small pieces of the manual's notation: lines, ids, headings, buttons, conditions and links.
 import unicode
 import ./help_file { ButtonNumber, Span }
-import ./manual { ButtonLine }
+import ./manual { ButtonLine, Groups }
 
 // Why a piece of source can't be read. The parser adds where it was.
 pub data Invalid { message: Text }
@@ -115,16 +115,36 @@ fn read_button_number(word: Str) -> ButtonNumber? { ButtonNumber.of(try word.to_
 pub data Condition { is_negated: Bool, named: Set<Text> }
 
 // Reads "duo pro" or "not solo".
-pub fn read_condition(argument: Str, known: Set<Text>) -> Condition {
+pub fn read_condition(argument: Str, known: Set<Text>, groups: Groups) -> Condition {
   words = argument.words().list()
   is_negated = words.first() == "not"
-  named = words[if is_negated { 1 } else { 0 }..]
-  if named.is_empty() { fail Invalid { message: "expected the ids of some models" } }
-  if named.first_where(id => not known.has(id)) is some(unknown) {
-    fail Invalid { message: "there's no model '{unknown}'" }
+  named = read_models(words[if is_negated { 1 } else { 0 }..], known, groups)
+  Condition { is_negated, named }
+}
+
+// A group is replaced by its models here, so nothing later can tell it from a list of them.
+fn read_models(ids: [Str], known: Set<Text>, groups: Groups) -> Set<Text> {
+  if ids.is_empty() { fail Invalid { message: "expected the ids of some models" } }
+  var models = Set<Text>()
+  for id in ids {
+    if known.has(id) {
+      models.add(id)
+    } else {
+      members = groups.get(id) else fail Invalid { message: "there's no model '{id}'" }
+      models.add_all(members)
+    }
   }
 
-  Condition { is_negated, named: Set.of(named.map(id => "{id}")) }
+  models
+}
+
+pub data Group { id: Text, models: Set<Text> }
+
+// Reads "large: duo pro".
+pub fn read_group(argument: Str, known: Set<Text>, earlier: Groups) -> Group {
+  (id, some(members)) = argument.cut(':')
+    else fail Invalid { message: "expected an id, a colon and some models" }
+  Group { id: read_id(id.trim()), models: read_models(members.words().list(), known, earlier) }
 }
 
 // Returns those of the models that meet the condition.

@@ -30,9 +30,9 @@ test "a heading has an id and a title, which may have colons of its own" {
 
 test "a condition names models, or after 'not' the ones to leave out" {
   known = Set<Text>.of(["a", "b", "c"])
-  expect read_condition("a c", known).select(known) == Set<Text>.of(["a", "c"])
-  expect read_condition("not a c", known).select(known) == Set<Text>.of(["b"])
-  expect read_condition(each("", "not", "d", "a not b", "a,b"), known) fails Invalid { .. }
+  expect read_condition("a c", known, Map()).select(known) == Set<Text>.of(["a", "c"])
+  expect read_condition("not a c", known, Map()).select(known) == Set<Text>.of(["b"])
+  expect read_condition(each("", "not", "d", "a not b", "a,b"), known, Map()) fails Invalid { .. }
 }
 
 test "text is split at its links" {
