@@ -1,11 +1,13 @@
 // The manual as the writers wrote it, for all models at once.
 import ./help_file { Block, ButtonNumber }
+import ./values { Values }
 
 pub data Manual {
   title: Text,
   edition: Text,
   models: Map<Text, Text>,  // Each model's id, and the name that people know it by.
   groups: Groups = Map(),
+  values: Values = Map(),
   topics: Map<Text, Topic> = Map(),
   warnings: Map<Text, Warning> = Map(),
 }

@@ -2,6 +2,7 @@
 import ./manual { Manual, Mistake, Models, Place, Topic }
 import ./section { Kind, Section }
 import ./syntax { Invalid }
+import ./values
 
 pub data Source { name: Text, text: Text }
 pub data Unreadable { mistakes: List<Mistake> }
@@ -14,6 +15,7 @@ pub fn parse(sources: [Source]) -> Manual {
   var parser = Parser {}
   for source in sources { parser.read_source(source) }
 
+  parser.end_header()
   parser.check_header(Place { file: sources[0].name, line: 1 })
   if not parser.mistakes.is_empty() { fail Unreadable { mistakes: parser.mistakes } }
   parser.manual
@@ -23,6 +25,8 @@ type Parser {
   manual: Manual = Manual { title: "", edition: "", models: Map() },
   is_past_header: Bool = false,
   models_end: Place? = none,  // The first line that has to come after every @model.
+  // These are read when the header ends, since a condition may name a group that comes later.
+  value_lines: List<(Place, Text)> = [],
   all_models: Models = Frozen.of(Set<Text>()),
   // The topic or warning that's being read. It has no id if its heading was refused. Its lines are
   // still read, so that they aren't blamed for the heading's mistake.
@@ -83,15 +87,17 @@ fn Parser.read_line(edit self, written: Str, place: Place) {
 
 fn Parser.read_directive(edit self, name: Str, argument: Str, place: Place) {
   // A condition such as "not solo" is worked out as it's read, so it needs all the models.
-  if name is "manual" | "edition" | "model" | "group" and @is_past_header {
+  if name is "manual" | "edition" | "model" | "group" | "value" and @is_past_header {
     fail Invalid { message: "@{name} has to come before the first topic or warning" }
   }
 
+  if name is "group" | "value" and @models_end is none { @models_end = place }
   match name {
     "manual" => set_once(edit @manual.title, name, argument)
     "edition" => set_once(edit @manual.edition, name, argument)
     "model" => @add_model(argument)
-    "group" => @add_group(argument, place)
+    "group" => @add_group(argument)
+    "value" => @value_lines.push((place, argument))
     "topic" => @begin_section(:topic, argument, place)
     "procedure" => @begin_section(:procedure, argument, place)
     "warning" => @begin_section(:warning, argument, place)
@@ -109,7 +115,9 @@ fn set_once(edit field: Text, name: Str, argument: Str) {
 
 fn Parser.add_model(edit self, argument: Str) {
   if @models_end is some(end) {
-    fail Invalid { message: "@model has to come before the @group at {end.file}:{end.line}" }
+    fail Invalid {
+      message: "@model has to come before the first @group or @value, at {end.file}:{end.line}",
+    }
   }
 
   heading = syntax.read_heading(argument)
@@ -122,8 +130,7 @@ fn Parser.add_model(edit self, argument: Str) {
   @all_models.edit_value(models => { _ = models.add(heading.id) })
 }
 
-fn Parser.add_group(edit self, argument: Str, place: Place) {
-  if @models_end is none { @models_end = place }
+fn Parser.add_group(edit self, argument: Str) {
   group = syntax.read_group(argument, @all_models.value, @manual.groups)
   if group.id == "not" { fail Invalid { message: "a group's id can't be 'not'" } }
   if @manual.models.has(group.id) {
@@ -137,9 +144,31 @@ fn Parser.add_group(edit self, argument: Str, place: Place) {
   @manual.groups[group.id] = group.models
 }
 
+fn Parser.end_header(edit self) {
+  @is_past_header = true
+  for (place, argument) in replace(edit @value_lines, []) {
+    @add_value(argument) catch Invalid(invalid) { @report(place, invalid.message) }
+  }
+}
+
+fn Parser.add_value(edit self, argument: Str) {
+  line = syntax.read_value_line(argument)
+
+  // The id counts even if the rest of the line is refused, so that its uses aren't blamed too.
+  edit texts = @manual.values.get_or_insert(line.id, Map())
+  syntax.check_value_text(line.text)
+  all_models = @all_models.value
+  models = match line.condition {
+    none => all_models
+    some(written) => syntax.read_condition(written, all_models, @manual.groups).select(all_models)
+  }
+
+  values.add_line(edit texts, line.id, models, line.text)
+}
+
 fn Parser.begin_section(edit self, kind: Kind, argument: Str, place: Place) {
   @end_section()
-  @is_past_header = true
+  @end_header()
   @section = Section(kind, place, "", @all_models)
 
   heading = syntax.read_heading(argument)

@@ -157,6 +157,7 @@ const wording = """
   @manual %
   @edition %
   @model m: %
+  @value v: %
   @warning w: %
   @item %
   @procedure p: %
@@ -199,6 +200,8 @@ const every_kind_of_line = """
   @manual M
   @edition 1
   @model m: M
+  @group g: m
+  @value v for g: V
   @warning w: W
   @item Hot.
   @topic t: T
@@ -301,7 +304,79 @@ test "a group has an id of its own, and names models or earlier groups" {
 
 test "a group belongs in the header, after the last model" {
   expect mistakes_in("@group a: duo\n@model max: Max\n@topic t: T\n@group b: duo") == [
-    "m:2: @model has to come before the @group at m:1",
+    "m:2: @model has to come before the first @group or @value, at m:1",
     "m:4: @group has to come before the first topic or warning",
+  ]
+}
+
+fn texts_of(header: Str, id: Str) -> List<Text> {
+  manual_of(header).values[id].map((model, text) => "{model}={text}").sorted()
+}
+
+test "a value is for every model, or for those that meet its condition" {
+  expect texts_of("@value v: a", "v") == ["duo=a", "pro=a", "solo=a"]
+  expect texts_of("@value v for pro: a\n@value v for not pro duo : b", "v") == ["pro=a", "solo=b"]
+  expect texts_of("@value v for not solo duo pro: a", "v") == []
+}
+
+test "a value's condition may name a group from anywhere in the header" {
+  header = "@value v for not large: a\n@group large: duo pro\n@value v for large: b"
+  expect texts_of(header + each("", "\n@topic t: T"), "v") == ["duo=b", "pro=b", "solo=a"]
+}
+
+test "a value's text is all that follows the first colon, read as a title is" {
+  expect texts_of("@value v for duo:\t 1:40  \\[ ]] }} // @if ", "v")
+    == [`duo=1:40 \[ ]] }} // @if`]
+}
+
+test "values have their own set of ids" {
+  id = each("duo", "large", "t", "not", "for")
+  expect texts_of("@group large: pro\n@value {id} for duo: a\n@topic t: T", id) == ["duo=a"]
+}
+
+test "two lines for one model are a mistake at the later one, even if they agree" {
+  expect mistakes_in("""
+    @value v for solo: a
+    @value v for not pro: a
+    @value v for duo: b
+    @value other: a
+    @value other for pro duo: b
+    """)
+    == [
+      "m:2: the value 'v' already has a line for solo",
+      "m:3: the value 'v' already has a line for duo",
+      "m:5: the value 'other' already has a line for duo, pro",
+    ]
+}
+
+test "a malformed value is refused" {
+  lines = [
+    "",
+    "v",
+    "v:",
+    "v duo: a",
+    "v for: a",
+    "v for not: a",
+    "v for max: a",
+    "v: [[t]]",
+    `v: \{{v}}`,
+  ]
+  expect mistakes_in(lines.map(line => "@value {line}\n").join("")) == [
+    "m:1: expected an id",
+    "m:2: expected a colon and the value's text",
+    "m:3: expected a colon and the value's text",
+    "m:4: expected only 'for' and a condition before the colon",
+    "m:5: expected only 'for' and a condition before the colon",
+    "m:6: expected the ids of some models",
+    "m:7: there's no model 'max'",
+    "m:8: a value is plain words, so it can't hold [[",
+    `m:9: a value is plain words, so it can't hold {{`,
+  ]
+}
+
+test "a value belongs in the header, after the last model" {
+  expect mistakes_in("@value a: A\n@model max: Max\n@topic t: T\n@value b: B") == [
+    "m:2: @model has to come before the first @group or @value, at m:1",
+    "m:4: @value has to come before the first topic or warning",
   ]
 }

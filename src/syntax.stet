@@ -147,6 +147,33 @@ pub fn read_group(argument: Str, known: Set<Text>, earlier: Groups) -> Group {
   Group { id: read_id(id.trim()), models: read_models(members.words().list(), known, earlier) }
 }
 
+// `condition` is none if the line is for every model.
+pub data ValueLine { id: Text, condition: Text?, text: Text }
+
+// Takes apart "wait: an hour" or "torque for large: 40 Nm".
+pub fn read_value_line(argument: Str) -> ValueLine {
+  (head, text) = argument.cut(':')
+  (id, clause) = head.trim().cut(' ')
+  condition: Text? = if clause is some(words) {
+    words.strip_prefix("for ")
+      else fail Invalid { message: "expected only 'for' and a condition before the colon" }
+  } else {
+    none
+  }
+
+  ValueLine { id: read_id(id), condition, text: (text else "").trim() }
+}
+
+pub fn check_value_text(text: Str) {
+  if looks_blank(text) {
+    fail Invalid { message: "expected a colon and the value's text" }
+  }
+
+  if ["[[", `{{`].first_where(mark => text.contains(mark)) is some(mark) {
+    fail Invalid { message: "a value is plain words, so it can't hold {mark}" }
+  }
+}
+
 // Returns those of the models that meet the condition.
 pub fn Condition.select(self, models: Set<Text>) -> Set<Text> {
   if @is_negated { models.difference(@named) } else { models.intersection(@named) }
