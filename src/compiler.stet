@@ -2,10 +2,12 @@
 import ./buttons
 import ./help_file { Block, HelpFile, Notice, Page }
 import ./keywords
-import ./manual { Conditional, Manual, Mistake, Topic, is_text_for, selected }
+import ./manual { Conditional, Manual, Mistake, Topic, is_text_for, selected, text_for }
+import ./passage { Passage }
 import ./replacements
 import ./stability
 import ./tree
+import ./values { Values }
 
 pub data Refused { mistakes: List<Mistake> }
 
@@ -108,7 +110,7 @@ spec fn has_own_text(file: HelpFile, source: Manual, model: Str) -> Bool {
     and file.edition == source.edition
     and source.models.get(model) == file.model_name
     and (every id, page in file.topics {
-      source.topics.get(id) is some(topic) and is_page_of(page, topic, model)
+      source.topics.get(id) is some(topic) and is_page_of(page, topic, source.values, model)
     })
     and every id, notice in file.warnings {
       is_notice_of(notice, id, source, model) and is_required(id, file.topics)
@@ -143,7 +145,7 @@ spec fn is_notice_of(notice: Notice, id: Str, source: Manual, model: Str) -> Boo
   source.warnings.get(id) is some(warning)
     and warning.models.has(model)
     and notice.title == warning.title
-    and is_text_for(notice.blocks, warning.blocks, model)
+    and is_text_for(notice.blocks, warning.blocks, source.values, model)
     and not notice.blocks.is_empty()
 }
 
@@ -162,7 +164,7 @@ spec fn links_are_included(blocks: [Block], source: Manual, model: Str) -> Bool 
 
 fn pages(source: Manual, model: Str, edit mistakes: List<Mistake>) -> Map<Text, Page> {
   claim every id: Text { result.has(id) == source.includes(id, model) }
-  claim every id, page in result { is_page_of(page, source.topics[id], model) }
+  claim every id, page in result { is_page_of(page, source.topics[id], source.values, model) }
   claim if mistakes.is_empty() {
     every _, page in result { is_closed(page, source, model) }
   }
@@ -171,17 +173,18 @@ fn pages(source: Manual, model: Str, edit mistakes: List<Mistake>) -> Map<Text, 
   for id, topic in source.topics {
     if not topic.models.has(model) { continue }
     mistakes.append(topic_mistakes(topic, source, model))
-    found[id] = page_of(topic, model)
+    mistakes.append(value_mistakes(topic.uses(), source.values, model))
+    found[id] = page_of(topic, source.values, model)
   }
 
   found
 }
 
-spec fn is_page_of(page: Page, topic: Topic, model: Str) -> Bool {
+spec fn is_page_of(page: Page, topic: Topic, values: Values, model: Str) -> Bool {
   page.title == topic.title
     and page.is_procedure == topic.is_procedure
     and page.parent == topic.parent
-    and is_text_for(page.blocks, topic.blocks, model)
+    and is_text_for(page.blocks, topic.blocks, values, model)
     and (every id in page.warnings { manual.names(topic.required_warnings, id, model) })
     and every required in topic.required_warnings {
       if required.models.has(model) { page.warnings.has(required.value) }
@@ -201,7 +204,7 @@ fn required_by(topics: Map<Text, Page>) -> Set<Text> {
 }
 
 fn topic_mistakes(topic: Topic, source: Manual, model: Str) -> List<Mistake> {
-  claim result.is_empty() == is_closed(page_of(topic, model), source, model)
+  claim result.is_empty() == is_closed(page_of(topic, source.values, model), source, model)
 
   var mistakes = link_mistakes(topic.blocks, source, model)
   if topic.parent is some(parent) and not source.includes(parent, model) {
@@ -249,26 +252,32 @@ fn notices(
     }
 
     if not required.has(id) or not warning.models.has(model) { continue }
-    blocks = selected(warning.blocks, model)
+    blocks = text_for(warning.blocks, source.values, model)
     if blocks.is_empty() {
       mistakes.push(Mistake { place: warning.place, message: "the warning '{id}' has no text" })
     }
 
     mistakes.append(link_mistakes(warning.blocks, source, model))
+    mistakes.append(value_mistakes(warning.uses(), source.values, model))
     found[id] = Notice { title: warning.title, blocks }
   }
 
   found
 }
 
-fn link_mistakes(blocks: [Conditional<Block>], source: Manual, model: Str) -> List<Mistake> {
-  claim result.is_empty() == links_are_included(selected(blocks, model), source, model)
+fn value_mistakes(uses: [Conditional<Text>], given: Values, model: Str) -> List<Mistake> {
+  uses
+    .filter(use => use.models.has(model) and not values.is_given(given, use.value, model))
+    .map(use => Mistake { place: use.place, message: "the value '{use.value}' has no line" })
+}
+
+fn link_mistakes(blocks: [Conditional<Passage>], source: Manual, model: Str) -> List<Mistake> {
+  claim result.is_empty() == every block in blocks {
+    if block.models.has(model) { has_included_links(block.value, source, model) }
+  }
 
   var mistakes = List<Mistake>()
-  for at, block in blocks {
-    invariant mistakes.is_empty()
-      == links_are_included(selected(blocks[..at], model), source, model)
-
+  for block in blocks {
     if not block.models.has(model) { continue }
     for topic in broken_links(block.value, source, model) {
       message = "the linked topic '{topic}' {absence(source.topics.has(topic))}"
@@ -279,11 +288,15 @@ fn link_mistakes(blocks: [Conditional<Block>], source: Manual, model: Str) -> Li
   mistakes
 }
 
-fn broken_links(block: Block, source: Manual, model: Str) -> List<Text> {
-  claim result.is_empty() == links_are_included([block], source, model)
+spec fn has_included_links(written: Passage, source: Manual, model: Str) -> Bool {
+  every part in written.parts { part is not :link(topic, _) or source.includes(topic, model) }
+}
 
-  block.spans.filter_map(span => {
-    if span is :link(topic, _) and not source.includes(topic, model) { topic } else { none }
+fn broken_links(written: Passage, source: Manual, model: Str) -> List<Text> {
+  claim result.is_empty() == has_included_links(written, source, model)
+
+  written.parts.filter_map(part => {
+    if part is :link(topic, _) and not source.includes(topic, model) { topic } else { none }
   })
 }
 
@@ -291,14 +304,14 @@ fn absence(is_in_manual: Bool) -> Str {
   if is_in_manual { "is excluded" } else { "doesn't exist" }
 }
 
-fn page_of(topic: Topic, model: Str) -> Page {
-  claim is_page_of(result, topic, model)
+fn page_of(topic: Topic, values: Values, model: Str) -> Page {
+  claim is_page_of(result, topic, values, model)
 
   Page {
     title: topic.title,
     is_procedure: topic.is_procedure,
     parent: topic.parent,
     warnings: Set.of(selected(topic.required_warnings, model)).keys(),
-    blocks: selected(topic.blocks, model),
+    blocks: text_for(topic.blocks, values, model),
   }
 }

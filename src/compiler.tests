@@ -95,3 +95,43 @@ test "nothing that can't be seen changes what a directive, a comment or a blank 
     expect file_of(lines.map(line => unseen + line).join("\n")) == plain
   }
 }
+
+test "each model's text has its own values" {
+  topics = """
+    @value torque for solo: 25 Nm
+    @value torque for not solo: 40 Nm
+    @warning w: W
+    Never pass \{\{torque}}.
+    @procedure p: P
+    @requires w
+    @step Use [[p|\{\{torque}}]].
+    """
+  (model, torque) = each(("solo", "25 Nm"), ("duo", "40 Nm"), ("pro", "40 Nm"))
+  file = file_of(topics, model)
+  expect file.warnings["w"].blocks[0].spans == [:words("Never pass {torque}.")]
+  expect file.topics["p"].blocks[0].spans == [:words("Use "), :link("p", torque), :words(".")]
+}
+
+test "a model needs a value just where its file would use it" {
+  topics = """
+    @value v for pro: V
+    @warning w: W
+    Mind \{\{v}}.
+    @topic a: A
+    @if not solo
+    @requires w
+    @item See
+    [[a|\{\{v}}]] and [[gone]].
+    @end
+    @topic b: B
+    @for pro
+    \{\{v}}
+    """
+  expect refusals(topics, "solo") == []
+  expect refusals(topics, "pro") == ["m:7: the linked topic 'gone' doesn't exist"]
+  expect refusals(topics, "duo") == [
+    "m:7: the linked topic 'gone' doesn't exist",
+    "m:7: the value 'v' has no line",
+    "m:3: the value 'v' has no line",
+  ]
+}

@@ -1,5 +1,6 @@
 // The manual as the writers wrote it, for all models at once.
 import ./help_file { Block, ButtonNumber }
+import ./passage { Passage }
 import ./values { Values }
 
 pub data Manual {
@@ -28,12 +29,12 @@ pub data Topic {
   replaces: List<Conditional<Text>> = [],
   index_terms: List<Conditional<Text>> = [],
   required_warnings: List<Conditional<Text>> = [],
-  blocks: List<Conditional<Block>> = [],
+  blocks: List<Conditional<Passage>> = [],
 }
 
 pub data ButtonLine { number: ButtonNumber, replaces: List<Text> }
 
-pub data Warning { place: Place, title: Text, models: Models, blocks: List<Conditional<Block>> }
+pub data Warning { place: Place, title: Text, models: Models, blocks: List<Conditional<Passage>> }
 
 // A part of a topic or a warning, with the models that the @if lines around it let through.
 pub data Conditional<T> { place: Place, models: Models, value: T }
@@ -43,10 +44,40 @@ pub fn selected<T: Copy>(parts: [Conditional<T>], model: Str) -> List<T> {
   parts.filter(part => part.models.has(model)).map(part => part.value)
 }
 
-// The blocks are just those that were written for the model, in order. This doesn't call
-// `selected`, so that a slip there can't change the claims too.
-pub spec fn is_text_for(blocks: [Block], written: [Conditional<Block>], model: Str) -> Bool {
-  blocks == written.filter(block => block.models.has(model)).map(block => block.value)
+// Returns the passages that apply to the model, with its values filled in.
+pub fn text_for(written: [Conditional<Passage>], values: Values, model: Str) -> List<Block> {
+  claim is_text_for(result, written, values, model)
+
+  written.filter_map(each => if each.models.has(model) {
+    each.value.fill(values, model)
+  } else {
+    none
+  })
+}
+
+// The blocks are just those that were written for the model, in order, with its own values.
+pub spec fn is_text_for(
+  blocks: [Block],
+  written: [Conditional<Passage>],
+  values: Values,
+  model: Str,
+) -> Bool {
+  own = written.filter(each => each.models.has(model))
+  blocks.size == own.size
+    and every at, each in own { passage.is_block_of(blocks[at], each.value, values, model) }
+}
+
+// Returns the id of each value that the topic itself uses, with where that is and for which models.
+pub fn Topic.uses(self) -> List<Conditional<Text>> { uses_in_text(@blocks) }
+
+pub fn Warning.uses(self) -> List<Conditional<Text>> { uses_in_text(@blocks) }
+
+fn uses_in_text(blocks: [Conditional<Passage>]) -> List<Conditional<Text>> {
+  blocks.flat_map(block => each_at(block.value.value_ids(), block.place, block.models))
+}
+
+fn each_at(ids: [Text], place: Place, models: Models) -> List<Conditional<Text>> {
+  ids.map(id => Conditional { place, models, value: id })
 }
 
 // One of the lines names the value for the model.

@@ -185,6 +185,7 @@ fn Parser.end_section(edit self) {
   @end_block()
   section = @section.take() else return
   for place in section.unclosed_branches() { @report(place, "this @if has no @end") }
+  @check_uses(section.topic)
   id = @section_id.take() else return
   match section.kind {
     :topic | :procedure => {
@@ -192,6 +193,14 @@ fn Parser.end_section(edit self) {
       proof new_leaf_adds_no_cycle(old @manual.topics, @manual.topics, id)
     }
     :warning => @manual.warnings[id] = section.into_warning()
+  }
+}
+
+// An id that has no @value line is a mistake even in text that no model gets.
+fn Parser.check_uses(edit self, topic: Topic) {
+  unknown = topic.uses().filter(use => not @manual.values.has(use.value))
+  for (place, id) in Set.of(unknown.map(use => (use.place, use.value))) {
+    @report(place, "there's no value '{id}'")
   }
 }
 

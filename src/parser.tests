@@ -28,7 +28,7 @@ test "a block runs until a blank line or a directive" {
       the lid.
     @item Gently.
     """)
-  expect parsed.topics["fill"].blocks.map(block => block.value) == [
+  expect parsed.topics["fill"].blocks.map(block => block.value.fill(Map(), "solo")) == [
     Block { kind: :paragraph, spans: [:words("Use fresh water.")] },
     Block { kind: :paragraph, spans: [:words("Every day:")] },
     Block { kind: :step, spans: [:words("Lift the lid.")] },
@@ -379,4 +379,25 @@ test "a value belongs in the header, after the last model" {
     "m:2: @model has to come before the first @group or @value, at m:1",
     "m:4: @value has to come before the first topic or warning",
   ]
+}
+
+test "an id with no @value line is a mistake, even in text that no model gets" {
+  expect mistakes_in("""
+    @value known for not solo duo pro: K
+    @warning unused: W
+    \{\{a}}
+    @topic t: T
+    // \{\{comment
+    @if not solo duo pro
+    @item \{\{known}}
+    \{\{b}} [[t|\{\{c}}]] \{\{
+    b}}
+    @end
+    """)
+    == ["m:3: there's no value 'a'", "m:7: there's no value 'b'", "m:7: there's no value 'c'"]
+}
+
+test "the uses of a value aren't blamed for a mistake in its line" {
+  expect mistakes_in("@value v for max: V\n@topic t: T\n" + `{{v}}`)
+    == ["m:1: there's no model 'max'"]
 }

@@ -1,6 +1,7 @@
 // Reads the lines of one topic or warning, and keeps track of which models each is for.
-import ./help_file { Block, BlockKind }
+import ./help_file { BlockKind }
 import ./manual { Conditional, Groups, Manual, Mistake, Models, Place, Topic, Warning }
+import ./passage { Passage }
 import ./syntax { Condition, Invalid }
 
 pub type Kind = topic | procedure | warning
@@ -14,7 +15,7 @@ pub type Section {
   block: OpenBlock? = none,
 }
 
-// A link may run over several lines, so a block's links are only read when it ends.
+// A link or a value may run over several lines, so a block's are only read when it ends.
 type OpenBlock { place: Place, kind: BlockKind, text: Text }
 
 // `otherwise` is what an @else would select, and is none once that has been read.
@@ -64,11 +65,11 @@ fn Section.begin_block(edit self, kind: BlockKind, text: Str, place: Place) {
 
 pub fn Section.end_block(edit self) {
   block = @block.take() else return
-  spans = syntax.read_spans(block.text) catch invalid {
+  parts = syntax.read_parts(block.text) catch invalid {
     fail Mistake { place: block.place, message: invalid.message }
   }
 
-  @topic.blocks.push(@conditional(Block { kind: block.kind, spans }, block.place))
+  @topic.blocks.push(@conditional(Passage { kind: block.kind, parts }, block.place))
 }
 
 pub fn Section.unclosed_branches(self) -> List<Place> { @branches.map(branch => branch.place) }

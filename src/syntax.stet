@@ -1,7 +1,10 @@
-// The small pieces of the manual's notation: lines, ids, headings, buttons, conditions and links.
+// The small pieces of the manual's notation: lines, ids, headings, buttons, conditions, links and
+// values.
 import unicode
-import ./help_file { ButtonNumber, Span }
+import ./help_file { ButtonNumber }
 import ./manual { ButtonLine, Groups }
+import ./passage { Part }
+import ./values { Phrase, Use }
 
 // Why a piece of source can't be read. The parser adds where it was.
 pub data Invalid { message: Text }
@@ -180,43 +183,60 @@ pub fn Condition.select(self, models: Set<Text>) -> Set<Text> {
 }
 
 // Splits a block's text at its links, which are written [[id]] or [[id|label]].
-pub fn read_spans(text: Str) -> List<Span> {
-  var spans = List<Span>(), rest = text
+pub fn read_parts(text: Str) -> List<Part> {
+  var parts = List<Part>(), rest = text
   loop {
     (words, opened) = cut_at_link(rest)
-    if not words.is_empty() { spans.push(:words(words)) }
-    inside = opened else return spans
+    if not words.is_empty() { parts.push(:words(words)) }
+    inside = opened else return parts
     (link, after) = inside.cut_text("]]")
     rest = after else fail Invalid { message: "a link has no closing ]]" }
-    spans.push(read_link(link))
+    parts.push(read_link(link))
   }
 }
 
 // Returns the words before the first [[, with their escapes undone, and what follows it.
-fn cut_at_link(text: Str) -> (Text, Str?) {
-  var words = "", rest = text
+fn cut_at_link(text: Str) -> (Phrase, Str?) {
+  var words = Phrase {}, rest = text
   while rest.find_in(special) is some(special_at) {
-    words.add(rest[..special_at])
+    words.add_words(rest[..special_at])
     rest = rest[special_at..]
     if rest.strip_prefix("[[") is some(inside) { return (words, inside) }
-    if rest[0] == '\\' and rest.get(1) is some('\\' | '[' | '@' | '/') { rest = rest[1..] }
-    words.add(rest[..1])
+    if rest.strip_prefix(`{{`) is some(inside) {
+      (id, after) = cut_after_value(inside)
+      words.uses.push(Use { id })
+      rest = after
+      continue
+    }
+
+    if rest[0] == '\\' and rest.get(1) is some('\\' | '[' | '{' | '@' | '/') { rest = rest[1..] }
+    words.add_words(rest[..1])
     rest = rest[1..]
   }
 
-  words.add(rest)
+  words.add_words(rest)
   (words, none)
 }
 
-const special = ascii_set("[\\")
+const special = ascii_set(`[{\`)
 
-fn read_link(link: Str) -> Span {
+// Takes what follows a {{, and returns the value's id and what follows its }}.
+fn cut_after_value(inside: Str) -> (Text, Str) {
+  (id, some(after)) = inside.cut_text(`}}`)
+    else fail Invalid { message: `a value has no closing }}` }
+  (read_id(id.trim()), after)
+}
+
+fn read_link(link: Str) -> Part {
   (id, rest) = link.cut('|')
   written = rest else return :link(read_id(id.trim()), none)
   (label, opened) = cut_at_link(written.trim())
 
   // This would be two links, of which the first was never closed.
   if opened is not none { fail Invalid { message: "a link has no closing ]]" } }
-  if looks_blank(label) { fail Invalid { message: "a link's label is empty" } }
+  if label.uses.is_empty() and looks_blank(label.start) {
+    fail Invalid { message: "a link's label is empty" }
+  }
+
   :link(read_id(id.trim()), label)
 }

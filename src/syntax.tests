@@ -1,3 +1,12 @@
+import ./help_file { Span }
+import ./passage { Passage }
+
+// Returns the text as it is for a model whose value v is `value`.
+fn read_spans(text: Str, value: Str = "V") -> List<Span> {
+  given = values.Values.of_pairs([("v", values.Texts.of_pairs([("m", value)]))])
+  Passage { kind: :paragraph, parts: read_parts(text) }.fill(given, "m").spans
+}
+
 test "a line is blank, a comment, text or a directive, however it's indented" {
   expect read_line(" \t") == :blank
   expect read_line("  // to do") == :comment
@@ -67,6 +76,9 @@ test "a backslash works in a link's label too" {
 table Sign  | written: Str | shown: Str {
   at        | `\@`         | "@"
   bracket   | `\[`         | "["
+  brace     | `\{`         | `{`
+  closing   | `}}`         | `}}`
+  value     | `{{v}}`      | "V"
   slash     | `\/`         | "/"
   backslash | `\\`         | `\`
   no_escape | `\n`         | `\n`
@@ -80,4 +92,43 @@ test "text means the same before, inside and after a link" (first: Sign, others:
   shown = signs.map(sign => sign.shown).join("")
   expect read_spans("{written}[[a|{written}]]{written}")
     == [:words(shown), :link("a", shown), :words(shown)]
+}
+
+test "a value is part of the words around it, and may have spaces around its id" {
+  expect read_spans(`a {{v}}{{ v }}, [[t|{{v }}]] {{ v}}`)
+    == [:words("a VV, "), :link("t", "V"), :words(" V")]
+}
+
+test "single braces are plain, and a backslash makes a double one so" {
+  expect read_spans(`{v} { {v} } }} \{{v}} {\{v}} \{{{v}}} \\{{v}} {`)
+    == [:words(`{v} { {v} } }} {{v}} {{v}} {V} \V {`)]
+}
+
+test "any other double brace is refused" {
+  expect read_spans(
+    each(
+      `{{`,
+      `{{v`,
+      `{{v}`,
+      `{{v} }`,
+      `{{}}`,
+      `{{v v}}`,
+      `{{V}}`,
+      `{{{v}}}`,
+      `{{v {{v}}`,
+      `\\{{`,
+      `[[{{v}}]]`,
+      `[[{{v}}|a]]`,
+      `[[t|{{v]]}}`,
+      `{{v [[t]]}}`,
+    )
+  ) fails Invalid { .. }
+}
+
+test "what's filled in isn't notation, even with its neighbors" {
+  expect read_spans(`[{{v}}t]] {{v}}[t]]`, "[") == [:words("[[t]] [[t]]")]
+  expect read_spans(`\{{{v}}v}} {{v}}{v}}`, `{`) == [:words(`{{v}} {{v}}`)]
+  expect read_spans(`{{v}}{{v}}[[t]]`, `\`) == [:words(`\\`), :link("t", none)]
+  expect read_spans(`[[t|{{v}} a]]`, "]] |") == [:link("t", "]] | a")]
+  expect read_spans(`{{v}}requires w`, "@") == [:words("@requires w")]
 }

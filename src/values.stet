@@ -1,4 +1,4 @@
-// The figures that differ by model.
+// The figures that differ by model, and the phrases that use them.
 import ./syntax { Invalid }
 
 // By a value's id, the text for each model that has one.
@@ -20,4 +20,51 @@ pub fn add_line(edit texts: Texts, id: Str, models: Set<Text>, text: Str) {
   if not repeated.is_empty() {
     fail Invalid { message: "the value '{id}' already has a line for {repeated.join(", ")}" }
   }
+}
+
+pub fn is_given(values: Values, id: Str, model: Str) -> Bool {
+  values.get(id) is some(texts) and texts.has(model)
+}
+
+// Plain words, with values among them. All of its notation has been read, so what's filled in
+// can't be taken for any.
+pub data Phrase { start: Text = "", uses: List<Use> = [] }
+
+// A {{id}}, and the words between it and the next.
+pub data Use { id: Text, after: Text = "" }
+
+pub fn Phrase.add_words(edit self, words: Str) {
+  if edit @uses.last() is some(last) { last.after.add(words) } else { @start.add(words) }
+}
+
+pub fn Phrase.is_empty(self) -> Bool { @start.is_empty() and @uses.is_empty() }
+
+pub fn Phrase.value_ids(self) -> List<Text> { @uses.map(use => use.id) }
+
+// A value that the model lacks leaves a gap. The compiler reports that, and makes no file.
+pub fn Phrase.fill(self, values: Values, model: Str) -> Text {
+  claim is_filled(result, self, values, model)
+
+  var text = copy @start
+  for use in @uses {
+    if values.get(use.id)?.get(model) is some(own) { text.add(own) }
+    text.add(use.after)
+  }
+
+  text
+}
+
+// The text is the phrase's words, with the model's own text in the place of each value.
+pub spec fn is_filled(text: Str, phrase: Phrase, values: Values, model: Str) -> Bool {
+  text.bytes
+    == phrase.start.bytes
+      + phrase.uses.flat_map(use => own_text(values, use.id, model) + use.after.bytes)
+}
+
+spec fn own_text(values: Values, id: Str, model: Str) -> [u8] {
+  if values.has(id) and values[id].has(model) { values[id][model].bytes } else { [] }
+}
+
+pub spec fn has_no_gap(phrase: Phrase, values: Values, model: Str) -> Bool {
+  every use in phrase.uses { values.has(use.id) and values[use.id].has(model) }
 }
