@@ -7,7 +7,7 @@ import ./passage { Passage }
 import ./replacements
 import ./stability
 import ./tree
-import ./values { Values }
+import ./values { Values, is_filled }
 
 pub data Refused { mistakes: List<Mistake> }
 
@@ -144,7 +144,7 @@ proof fn own_text_has_warnings(file: HelpFile, source: Manual, model: Str) {
 spec fn is_notice_of(notice: Notice, id: Str, source: Manual, model: Str) -> Bool {
   source.warnings.get(id) is some(warning)
     and warning.models.has(model)
-    and notice.title == warning.title
+    and is_filled(notice.title, warning.title, source.values, model)
     and is_text_for(notice.blocks, warning.blocks, source.values, model)
     and not notice.blocks.is_empty()
 }
@@ -181,7 +181,7 @@ fn pages(source: Manual, model: Str, edit mistakes: List<Mistake>) -> Map<Text, 
 }
 
 spec fn is_page_of(page: Page, topic: Topic, values: Values, model: Str) -> Bool {
-  page.title == topic.title
+  is_filled(page.title, topic.title, values, model)
     and page.is_procedure == topic.is_procedure
     and page.parent == topic.parent
     and is_text_for(page.blocks, topic.blocks, values, model)
@@ -259,7 +259,7 @@ fn notices(
 
     mistakes.append(link_mistakes(warning.blocks, source, model))
     mistakes.append(value_mistakes(warning.uses(), source.values, model))
-    found[id] = Notice { title: warning.title, blocks }
+    found[id] = Notice { title: warning.title.fill(source.values, model), blocks }
   }
 
   found
@@ -308,7 +308,7 @@ fn page_of(topic: Topic, values: Values, model: Str) -> Page {
   claim is_page_of(result, topic, values, model)
 
   Page {
-    title: topic.title,
+    title: topic.title.fill(values, model),
     is_procedure: topic.is_procedure,
     parent: topic.parent,
     warnings: Set.of(selected(topic.required_warnings, model)).keys(),

@@ -135,3 +135,25 @@ test "a model needs a value just where its file would use it" {
     "m:3: the value 'v' has no line",
   ]
 }
+
+const titled = """
+  @value v for pro: V
+  @warning w: Hot \{\{v}}
+  Hot.
+  @topic a: \{ \{\{ v }} }} [[a]] \\\{\{v}}
+  @requires w
+  @index \{\{v}}
+  @if pro
+  @index other \{\{v}}
+  @end
+  """
+
+test "titles use values, and still have no links or escapes" {
+  file = file_of(titled, "pro")
+  expect file.warnings["w"].title == "Hot V" and file.topics["a"].title == `{ V }} [[a]] \V`
+}
+
+test "a value that a title or an index term lacks is reported at that line" {
+  expect Set.of(refusals(titled, "solo")).keys()
+    == [4, 6, 2].map(line => "m:{line}: the value 'v' has no line")
+}

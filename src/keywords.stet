@@ -3,10 +3,12 @@ import text_search
 import unicode
 import ./help_file { IndexEntry }
 import ./manual { Conditional, Manual, Topic }
+import ./values { Phrase, Values }
 
 type EntriesByKey = Map<Text, IndexEntry>
 
-// Terms that differ only in case share an entry, under the first spelling.
+// Terms that differ only in case, once their values are filled in, share an entry, under the first
+// spelling.
 pub fn index(source: Manual, model: Str) -> List<IndexEntry> {
   claim is_index_of(result, source, model)
 
@@ -14,23 +16,25 @@ pub fn index(source: Manual, model: Str) -> List<IndexEntry> {
   for id, topic in source.topics {
     invariant are_declared(entries, source, model)
     invariant every done, earlier in source.topics {
-      _rest.has(done) or not earlier.models.has(model) or lists_terms(entries, done, earlier, model)
+      _rest.has(done)
+        or not earlier.models.has(model)
+        or lists_terms(entries, done, earlier, source.values, model)
     }
 
-    if topic.models.has(model) { add_terms(edit entries, id, topic, model) }
+    if topic.models.has(model) { add_terms(edit entries, id, topic, source.values, model) }
   }
 
   entries.values().sorted_by(entry => text_search.fold(entry.term))
 }
 
-fn add_terms(edit entries: EntriesByKey, id: Str, topic: Topic, model: Str) {
-  claim lists_terms(entries, id, topic, model)
+fn add_terms(edit entries: EntriesByKey, id: Str, topic: Topic, values: Values, model: Str) {
+  claim lists_terms(entries, id, topic, values, model)
   claim if are_keyed(old entries) { are_keyed(entries) }
   claim every key: Text {
     every other: Text {
       lists(entries, key, other)
         == (lists(old entries, key, other)
-          or (other == id and has_term(topic.index_terms, key, model)))
+          or (other == id and has_term(topic.index_terms, key, values, model)))
     }
   }
 
@@ -39,12 +43,12 @@ fn add_terms(edit entries: EntriesByKey, id: Str, topic: Topic, model: Str) {
       every other: Text {
         lists(entries, key, other)
           == (lists(old entries, key, other)
-            or (other == id and has_term(topic.index_terms[..at], key, model)))
+            or (other == id and has_term(topic.index_terms[..at], key, values, model)))
       }
     }
 
     if not line.models.has(model) { continue }
-    term = line.value
+    term = line.value.fill(values, model)
     edit entry = entries.get_or_insert(unicode.name_key(term), IndexEntry { term, topics: [] })
     if entry.topics.last() != id { entry.topics.push(id) }
   }
@@ -66,9 +70,15 @@ spec fn lists(entries: EntriesByKey, key: Str, id: Str) -> Bool {
   entries.get(key) is some(entry) and entry.topics.has(id)
 }
 
-spec fn lists_terms(entries: EntriesByKey, id: Str, topic: Topic, model: Str) -> Bool {
+spec fn lists_terms(
+  entries: EntriesByKey,
+  id: Str,
+  topic: Topic,
+  values: Values,
+  model: Str,
+) -> Bool {
   every line in topic.index_terms {
-    if line.models.has(model) { lists(entries, unicode.name_key(line.value), id) }
+    if line.models.has(model) { lists(entries, key_of(line.value, values, model), id) }
   }
 }
 
@@ -81,7 +91,8 @@ pub spec fn is_index_of(entries: [IndexEntry], source: Manual, model: Str) -> Bo
       every line in topic.index_terms {
         if topic.models.has(model) and line.models.has(model) {
           any entry in entries {
-            unicode.name_key(entry.term) == unicode.name_key(line.value) and entry.topics.has(id)
+            unicode.name_key(entry.term) == key_of(line.value, source.values, model)
+              and entry.topics.has(id)
           }
         }
       }
@@ -91,13 +102,17 @@ pub spec fn is_index_of(entries: [IndexEntry], source: Manual, model: Str) -> Bo
 spec fn is_declared(key: Str, id: Str, source: Manual, model: Str) -> Bool {
   source.topics.get(id) is some(topic)
     and topic.models.has(model)
-    and has_term(topic.index_terms, key, model)
+    and has_term(topic.index_terms, key, source.values, model)
 }
 
-spec fn has_term(lines: [Conditional<Text>], key: Str, model: Str) -> Bool {
+spec fn has_term(lines: [Conditional<Phrase>], key: Str, values: Values, model: Str) -> Bool {
   any line in lines {
-    line.models.has(model) and unicode.name_key(line.value) == key
+    line.models.has(model) and key_of(line.value, values, model) == key
   }
+}
+
+spec fn key_of(term: Phrase, values: Values, model: Str) -> Text {
+  unicode.name_key(term.fill(values, model))
 }
 
 // Returns the entries whose terms contain the text, whatever their case and accents.

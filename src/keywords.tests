@@ -33,3 +33,19 @@ test "a search ignores case and accents" {
   expect listed(search(entries, "ecr")) == ["Écran: a"]
   expect search(entries, "") == entries
 }
+
+test "terms are merged, sorted and searched once they're filled in" {
+  source = manual_of("""
+    @value oil for solo: Zeta 32
+    @value oil for not solo: Arctic 46
+    @topic a: A
+    @index \{\{oil}}
+    @index drain
+    @topic b: B
+    @index arctic 46
+    """)
+  expect listed(index(source, "solo")) == ["arctic 46: b", "drain: a", "Zeta 32: a"]
+  expect listed(index(source, "duo")) == ["Arctic 46: a b", "drain: a"]
+  expect listed(search(index(source, "solo"), "zeta")) == ["Zeta 32: a"]
+  expect search(index(source, "solo"), "oil") == []
+}

@@ -1,7 +1,7 @@
 // The manual as the writers wrote it, for all models at once.
 import ./help_file { Block, ButtonNumber }
 import ./passage { Passage }
-import ./values { Values }
+import ./values { Phrase, Values }
 
 pub data Manual {
   title: Text,
@@ -21,20 +21,20 @@ pub type Groups = Map<Text, Set<Text>>
 
 pub data Topic {
   place: Place,
-  title: Text,
+  title: Phrase,
   is_procedure: Bool,
   models: Models,
   parent: Text? = none,
   buttons: List<Conditional<ButtonLine>> = [],
   replaces: List<Conditional<Text>> = [],
-  index_terms: List<Conditional<Text>> = [],
+  index_terms: List<Conditional<Phrase>> = [],
   required_warnings: List<Conditional<Text>> = [],
   blocks: List<Conditional<Passage>> = [],
 }
 
 pub data ButtonLine { number: ButtonNumber, replaces: List<Text> }
 
-pub data Warning { place: Place, title: Text, models: Models, blocks: List<Conditional<Passage>> }
+pub data Warning { place: Place, title: Phrase, models: Models, blocks: List<Conditional<Passage>> }
 
 // A part of a topic or a warning, with the models that the @if lines around it let through.
 pub data Conditional<T> { place: Place, models: Models, value: T }
@@ -68,9 +68,15 @@ pub spec fn is_text_for(
 }
 
 // Returns the id of each value that the topic itself uses, with where that is and for which models.
-pub fn Topic.uses(self) -> List<Conditional<Text>> { uses_in_text(@blocks) }
+pub fn Topic.uses(self) -> List<Conditional<Text>> {
+  each_at(@title.value_ids(), @place, @models)
+    + @index_terms.flat_map(term => each_at(term.value.value_ids(), term.place, term.models))
+    + uses_in_text(@blocks)
+}
 
-pub fn Warning.uses(self) -> List<Conditional<Text>> { uses_in_text(@blocks) }
+pub fn Warning.uses(self) -> List<Conditional<Text>> {
+  each_at(@title.value_ids(), @place, @models) + uses_in_text(@blocks)
+}
 
 fn uses_in_text(blocks: [Conditional<Passage>]) -> List<Conditional<Text>> {
   blocks.flat_map(block => each_at(block.value.value_ids(), block.place, block.models))

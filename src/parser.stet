@@ -2,7 +2,7 @@
 import ./manual { Manual, Mistake, Models, Place, Topic }
 import ./section { Kind, Section }
 import ./syntax { Invalid }
-import ./values
+import ./values { Phrase }
 
 pub data Source { name: Text, text: Text }
 pub data Unreadable { mistakes: List<Mistake> }
@@ -91,6 +91,11 @@ fn Parser.read_directive(edit self, name: Str, argument: Str, place: Place) {
     fail Invalid { message: "@{name} has to come before the first topic or warning" }
   }
 
+  // The line is still read, so that it isn't also reported as missing.
+  if name is "manual" | "edition" | "model" and argument.contains(`{{`) {
+    @report(place, `the header can't use a value, so it can't hold {{`)
+  }
+
   if name is "group" | "value" and @models_end is none { @models_end = place }
   match name {
     "manual" => set_once(edit @manual.title, name, argument)
@@ -169,7 +174,7 @@ fn Parser.add_value(edit self, argument: Str) {
 fn Parser.begin_section(edit self, kind: Kind, argument: Str, place: Place) {
   @end_section()
   @end_header()
-  @section = Section(kind, place, "", @all_models)
+  @section = Section(kind, place, Phrase {}, @all_models)
 
   heading = syntax.read_heading(argument)
   defined_at = @manual.topics.get(heading.id)?.place else @manual.warnings.get(heading.id)?.place
@@ -177,8 +182,9 @@ fn Parser.begin_section(edit self, kind: Kind, argument: Str, place: Place) {
     fail Invalid { message: "'{heading.id}' is already defined at {first.file}:{first.line}" }
   }
 
-  @section = Section(kind, place, heading.title, @all_models)
+  // The id counts even if the title is refused, so that the lines which name it aren't blamed too.
   @section_id = heading.id
+  @section = Section(kind, place, syntax.read_phrase(heading.title), @all_models)
 }
 
 fn Parser.end_section(edit self) {

@@ -401,3 +401,48 @@ test "the uses of a value aren't blamed for a mistake in its line" {
   expect mistakes_in("@value v for max: V\n@topic t: T\n" + `{{v}}`)
     == ["m:1: there's no model 'max'"]
 }
+
+test "a malformed or unknown value in a title or an index term is reported at that line alone" {
+  expect mistakes_in("""
+    @topic a: \{\{open
+    @index \{\{}}
+    @topic b: \{\{x}}
+    @under a
+    @index \\\{\{y}}
+    @warning w: \{\{z}}
+    """)
+    == [
+      `m:1: a value has no closing }}`,
+      "m:2: expected an id",
+      "m:3: there's no value 'x'",
+      "m:5: there's no value 'y'",
+      "m:6: there's no value 'z'",
+    ]
+}
+
+test "a value can be used wherever words are needed, except in the header" {
+  line_at = each(0..wording.lines().size)
+  words = each(`{{v}}`, `\\{{v}}`)
+  if line_at < 4 {
+    expect parse_with(words, line_at) fails Unreadable { mistakes: [_] }
+  } else {
+    _ = parse_with(words, line_at)
+  }
+}
+
+test "a double brace that isn't a known value is a mistake anywhere but in a comment" {
+  var lines = every_kind_of_line.lines().map(line => "{line}")
+  line_at = each(0..lines.size)
+  line = lines[line_at]
+  for at in 0..=line.size {
+    for stray in [`{{`, `{{x}}`, ` {{x}} `] {
+      lines[line_at] = line[..at] + stray + line[at..]
+      sources = [Source { name: "m", text: lines.join("\n") }]
+      if line[..at].starts_with("//") {
+        _ = parse(sources)
+      } else {
+        expect parse(sources) fails Unreadable { .. }
+      }
+    }
+  }
+}

@@ -3,6 +3,7 @@ import ./help_file { BlockKind }
 import ./manual { Conditional, Groups, Manual, Mistake, Models, Place, Topic, Warning }
 import ./passage { Passage }
 import ./syntax { Condition, Invalid }
+import ./values { Phrase }
 
 pub type Kind = topic | procedure | warning
 
@@ -21,7 +22,7 @@ type OpenBlock { place: Place, kind: BlockKind, text: Text }
 // `otherwise` is what an @else would select, and is none once that has been read.
 type Branch { place: Place, models: Models, otherwise: Models? }
 
-pub fn Section.new(kind: Kind, place: Place, title: Str, all_models: Models) -> Section {
+pub fn Section.new(kind: Kind, place: Place, take title: Phrase, all_models: Models) -> Section {
   is_procedure = kind is :procedure
   Section { kind, topic: Topic { place, title, is_procedure, models: all_models }, all_models }
 }
@@ -44,7 +45,10 @@ pub fn Section.read_directive(edit self, name: Str, argument: Str, place: Place,
     "end" => @end_branch(argument)
     "button" => @topic.buttons.push(@conditional(syntax.read_button(argument), place))
     "replaces" => @topic.replaces.append(@each_id(argument, place))
-    "index" => @topic.index_terms.push(@conditional(syntax.read_words(argument), place))
+    "index" => {
+      term = syntax.read_phrase(syntax.read_words(argument))
+      @topic.index_terms.push(@conditional(term, place))
+    }
     "requires" => @topic.required_warnings.append(@each_id(argument, place))
     "item" => @begin_block(:item, syntax.read_words(argument), place)
     "step" if @topic.is_procedure => @begin_block(:step, syntax.read_words(argument), place)

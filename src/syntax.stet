@@ -220,6 +220,19 @@ fn cut_at_link(text: Str) -> (Phrase, Str?) {
 
 const special = ascii_set(`[{\`)
 
+// Reads a title or an index term, which may use values, but has no links or escapes.
+pub fn read_phrase(text: Str) -> Phrase {
+  var phrase = Phrase {}, rest = text
+  loop {
+    (words, opened) = rest.cut_text(`{{`)
+    phrase.add_words(words)
+    inside = opened else return phrase
+    (id, after) = cut_after_value(inside)
+    phrase.uses.push(Use { id })
+    rest = after
+  }
+}
+
 // Takes what follows a {{, and returns the value's id and what follows its }}.
 fn cut_after_value(inside: Str) -> (Text, Str) {
   (id, some(after)) = inside.cut_text(`}}`)
