@@ -8,7 +8,9 @@ import ./display
 import ./edition { Rejected }
 import ./help_file { ButtonNumber }
 import ./keywords
+import ./manual { Manual }
 import ./parser { Source, Unreadable }
+import ./sign_off
 import ./storage { Unusable }
 import ./tree
 
@@ -33,17 +35,23 @@ claim before storage.save_edition(_, files, _) {
 }
 
 // The edition that's compiled against is the one that was read from --shipped, and it has a file
-// for every model that wasn't named as new. Only --first-edition goes without one.
+// for every model that wasn't named as new. Only --first-edition goes without one, and so does the
+// values command, which saves nothing.
+claim before storage.save_edition(_, _, _) { last cli.read<Command> returned :build(_, _) }
+
 claim before edition.compile(source, shipped) {
-  last cli.read<Command> returned :build(_, options)
-    and if options.shipped is some(folder) {
-      last storage.read_edition(path) returned found
-        and path == folder.path()
-        and identical(found, shipped)
-        and every model, _ in source.models { shipped.has(model) != options.new_models.has(model) }
-    } else {
-      options.first_edition and shipped.is_empty()
-    }
+  (last cli.read<Command> returned :values(_) and shipped.is_empty())
+    or (last cli.read<Command> returned :build(_, options)
+      and if options.shipped is some(folder) {
+        last storage.read_edition(path) returned found
+          and path == folder.path()
+          and identical(found, shipped)
+          and every model, _ in source.models {
+            shipped.has(model) != options.new_models.has(model)
+          }
+      } else {
+        options.first_edition and shipped.is_empty()
+      })
 }
 
 // The editions that are compared are the ones on the command line, in that order.
@@ -68,6 +76,7 @@ claim never uses display.span_text except [display.topic]
 type Command =
   | build(sources: Sources, Build)  // compile the manual's source files, in the order given
   | check(shipped: cli.File, new: cli.File, Check)  // check an edition against a shipped one
+  | values(sources: Sources)  // list each model's values, and where they're used
   | show(file: cli.File, topic: Text)  // display a topic
   | press(file: cli.File, button: ButtonNumber)  // display what a help button opens
   | contents(file: cli.File)  // display the contents tree
@@ -128,6 +137,7 @@ fn run(command: Command) {
   match command {
     :build(sources, options) => build(sources, options)
     :check(shipped, new, options) => check(shipped.path(), new.path(), options)
+    :values(sources) => list_values(sources)
     :show(file, topic) => show(file.path(), topic)
     :press(file, number) => press(file.path(), number)
     :contents(file) => print(display.contents(storage.read_help_file(file.path())))
@@ -136,12 +146,15 @@ fn run(command: Command) {
   }
 }
 
-fn build(sources: Sources, options: Build) {
-  source = parser.parse(sources.map(file => Source {
+fn read_manual(sources: Sources) -> Manual {
+  parser.parse(sources.map(file => Source {
     name: file.text(),
     text: storage.read_source(file.path()),
   }))
+}
 
+fn build(sources: Sources, options: Build) {
+  source = read_manual(sources)
   var shipped = edition.Edition()
   if options.shipped is some(folder) {
     shipped = storage.read_edition(folder.path())
@@ -177,6 +190,11 @@ fn check(shipped_path: Path, new_path: Path, options: Check) {
   print(findings.changes)
   if not findings.faults.is_empty() { fail Rejected { reasons: findings.faults } }
   Console.print("Every shipped button reaches its topic or a declared replacement.")
+}
+
+fn list_values(sources: Sources) {
+  source = read_manual(sources)
+  print(sign_off.report(source, edition.compile(source, edition.Edition())))
 }
 
 fn show(path: Path, topic: Str) {
