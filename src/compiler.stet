@@ -2,7 +2,7 @@
 import ./buttons
 import ./help_file { Block, HelpFile, Notice, Page }
 import ./keywords
-import ./manual { Conditional, Manual, Mistake, Topic, is_text_for, selected, text_for }
+import ./manual { Conditional, Manual, Mistake, Topic, Warning, is_text_for, selected, text_for }
 import ./passage { Passage }
 import ./replacements
 import ./stability
@@ -43,6 +43,7 @@ pub fn compile(source: Manual, model: Str, shipped: buttons.Table) -> HelpFile {
 
   // These are much quicker to prove one at a time.
   prove has_own_text(file, source, model)
+  prove has_no_gap(file, source, model)
   prove file.is_complete()
   proof own_text_has_warnings(file, source, model)
   prove keeps_shipped_buttons(file, source, model, shipped)
@@ -56,6 +57,7 @@ pub spec fn is_compiled_from(file: HelpFile, source: Manual, shipped: buttons.Ta
   model = file.model
   has_own_topics(file, source, model)
     and has_own_text(file, source, model)
+    and has_no_gap(file, source, model)
     and has_required_warnings(file, source, model)
     and refers_to_nothing_excluded(file, source, model)
     and file.is_complete()
@@ -117,6 +119,28 @@ spec fn has_own_text(file: HelpFile, source: Manual, model: Str) -> Bool {
     }
 }
 
+// Each value that the file's topics and warnings use has a text for this very model.
+spec fn has_no_gap(file: HelpFile, source: Manual, model: Str) -> Bool {
+  (every id, _ in file.topics {
+    source.topics.get(id) is some(topic) and can_fill_topic(topic, source.values, model)
+  })
+    and every id, _ in file.warnings {
+      source.warnings.get(id) is some(warning) and can_fill_warning(warning, source.values, model)
+    }
+}
+
+spec fn can_fill_topic(topic: Topic, given: Values, model: Str) -> Bool {
+  every id: Text {
+    if manual.is_in_topic(id, topic, model) { given.has(id) and given[id].has(model) }
+  }
+}
+
+spec fn can_fill_warning(warning: Warning, given: Values, model: Str) -> Bool {
+  every id: Text {
+    if manual.is_in_warning(id, warning, model) { given.has(id) and given[id].has(model) }
+  }
+}
+
 spec fn is_required(warning: Str, topics: Map<Text, Page>) -> Bool {
   any _, page in topics { page.warnings.has(warning) }
 }
@@ -167,6 +191,10 @@ fn pages(source: Manual, model: Str, edit mistakes: List<Mistake>) -> Map<Text, 
   claim every id, page in result { is_page_of(page, source.topics[id], source.values, model) }
   claim if mistakes.is_empty() {
     every _, page in result { is_closed(page, source, model) }
+  }
+
+  claim if mistakes.is_empty() {
+    every id, _ in result { can_fill_topic(source.topics[id], source.values, model) }
   }
 
   var found = Map<Text, Page>()
@@ -245,6 +273,10 @@ fn notices(
     }
   }
 
+  claim if mistakes.is_empty() {
+    every id, _ in result { can_fill_warning(source.warnings[id], source.values, model) }
+  }
+
   var found = Map<Text, Notice>()
   for id, warning in source.warnings {
     invariant every done in required {
@@ -266,6 +298,10 @@ fn notices(
 }
 
 fn value_mistakes(uses: [Conditional<Text>], given: Values, model: Str) -> List<Mistake> {
+  claim result.is_empty() == every id: Text {
+    if manual.names(uses, id, model) { given.has(id) and given[id].has(model) }
+  }
+
   uses
     .filter(use => use.models.has(model) and not values.is_given(given, use.value, model))
     .map(use => Mistake { place: use.place, message: "the value '{use.value}' has no line" })

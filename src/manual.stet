@@ -1,7 +1,7 @@
 // The manual as the writers wrote it, for all models at once.
 import ./help_file { Block, ButtonNumber }
-import ./passage { Passage }
-import ./values { Phrase, Values }
+import ./passage { Passage, is_in_passage }
+import ./values { Phrase, Values, is_in_phrase }
 
 pub data Manual {
   title: Text,
@@ -69,21 +69,65 @@ pub spec fn is_text_for(
 
 // Returns the id of each value that the topic itself uses, with where that is and for which models.
 pub fn Topic.uses(self) -> List<Conditional<Text>> {
-  each_at(@title.value_ids(), @place, @models)
-    + @index_terms.flat_map(term => each_at(term.value.value_ids(), term.place, term.models))
-    + uses_in_text(@blocks)
+  claim every id: Text {
+    every model: Text { names(result, id, model) == is_in_topic(id, self, model) }
+  }
+
+  each_at(@title.value_ids(), @place, @models) + uses_in_terms(@index_terms) + uses_in_text(@blocks)
 }
 
 pub fn Warning.uses(self) -> List<Conditional<Text>> {
+  claim every id: Text {
+    every model: Text { names(result, id, model) == is_in_warning(id, self, model) }
+  }
+
   each_at(@title.value_ids(), @place, @models) + uses_in_text(@blocks)
 }
 
+fn uses_in_terms(terms: [Conditional<Phrase>]) -> List<Conditional<Text>> {
+  claim every id: Text {
+    every model: Text { names(result, id, model) == is_in_terms(id, terms, model) }
+  }
+
+  terms.flat_map(term => each_at(term.value.value_ids(), term.place, term.models))
+}
+
 fn uses_in_text(blocks: [Conditional<Passage>]) -> List<Conditional<Text>> {
+  claim every id: Text {
+    every model: Text { names(result, id, model) == is_in_text(id, blocks, model) }
+  }
+
   blocks.flat_map(block => each_at(block.value.value_ids(), block.place, block.models))
 }
 
 fn each_at(ids: [Text], place: Place, models: Models) -> List<Conditional<Text>> {
+  claim every id: Text {
+    every model: Text {
+      names(result, id, model) == (ids.has(id) and models.has(model))
+    }
+  }
+
   ids.map(id => Conditional { place, models, value: id })
+}
+
+// The topic's own title, index terms or text use the value, where they're for the model.
+pub spec fn is_in_topic(id: Str, topic: Topic, model: Str) -> Bool {
+  (topic.models.has(model) and is_in_phrase(id, topic.title))
+    or is_in_terms(id, topic.index_terms, model)
+    or is_in_text(id, topic.blocks, model)
+}
+
+pub spec fn is_in_warning(id: Str, warning: Warning, model: Str) -> Bool {
+  (warning.models.has(model) and is_in_phrase(id, warning.title))
+    or is_in_text(id, warning.blocks, model)
+}
+
+spec fn is_in_terms(id: Str, terms: [Conditional<Phrase>], model: Str) -> Bool {
+  any term in terms { term.models.has(model) and is_in_phrase(id, term.value) }
+}
+
+spec fn is_in_text(id: Str, blocks: [Conditional<Passage>], model: Str) -> Bool {
+  any block in blocks { block.models.has(model) and is_in_passage(id, block.value) }
 }
 
 // One of the lines names the value for the model.

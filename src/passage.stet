@@ -1,6 +1,6 @@
 // A paragraph, step or item as it was written, before a model's values are filled in.
 import ./help_file { Block, BlockKind, Span }
-import ./values { Phrase, Values, has_no_gap, is_filled }
+import ./values { Phrase, Values, is_filled, is_in_phrase }
 
 pub data Passage { kind: BlockKind, parts: List<Part> }
 
@@ -24,6 +24,8 @@ fn Part.fill(self, values: Values, model: Str) -> Span {
 }
 
 pub fn Passage.value_ids(self) -> List<Text> {
+  claim every id: Text { result.has(id) == is_in_passage(id, self) }
+
   @parts.flat_map(part => match part {
     :words(phrase) | :link(_, some(phrase)) => phrase.value_ids()
     :link(_, none) => []
@@ -48,11 +50,8 @@ spec fn is_span_of(span: Span, part: Part, values: Values, model: Str) -> Bool {
   }
 }
 
-pub spec fn has_every_value(passage: Passage, values: Values, model: Str) -> Bool {
-  every part in passage.parts {
-    match part {
-      :words(phrase) | :link(_, some(phrase)) => has_no_gap(phrase, values, model)
-      :link(_, none) => true
-    }
+pub spec fn is_in_passage(id: Str, passage: Passage) -> Bool {
+  any part in passage.parts {
+    part is :words(phrase) | :link(_, some(phrase)) and is_in_phrase(id, phrase)
   }
 }

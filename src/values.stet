@@ -39,7 +39,11 @@ pub fn Phrase.add_words(edit self, words: Str) {
 
 pub fn Phrase.is_empty(self) -> Bool { @start.is_empty() and @uses.is_empty() }
 
-pub fn Phrase.value_ids(self) -> List<Text> { @uses.map(use => use.id) }
+pub fn Phrase.value_ids(self) -> List<Text> {
+  claim every id: Text { result.has(id) == is_in_phrase(id, self) }
+
+  @uses.map(use => use.id)
+}
 
 // A value that the model lacks leaves a gap. The compiler reports that, and makes no file.
 pub fn Phrase.fill(self, values: Values, model: Str) -> Text {
@@ -65,6 +69,6 @@ spec fn own_text(values: Values, id: Str, model: Str) -> [u8] {
   if values.has(id) and values[id].has(model) { values[id][model].bytes } else { [] }
 }
 
-pub spec fn has_no_gap(phrase: Phrase, values: Values, model: Str) -> Bool {
-  every use in phrase.uses { values.has(use.id) and values[use.id].has(model) }
+pub spec fn is_in_phrase(id: Str, phrase: Phrase) -> Bool {
+  any use in phrase.uses { use.id == id }
 }
