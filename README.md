@@ -12,6 +12,7 @@ disappear, displays a help file, and checks a new edition against a shipped one.
     ./helpc build ../example/edition-1.manual --first-edition --out v1
     ./helpc build ../example/edition-2.manual --shipped v1 --out v2
     ./helpc check v1 v2              # two folders, or two files
+    ./helpc values ../example/edition-2.manual
 
     ./helpc press v2/duo.hlp 110     # what a help button opens
     ./helpc show v2/duo.hlp care     # a topic, by its id
@@ -31,11 +32,24 @@ already left, copy that model's last file into its `discontinued/` before you bu
 
 `check` lists the models, topics and buttons that have come, gone or moved, and the warnings that a
 topic or its replacement has lost. After a model's other changes come the warnings, and then the topics,
-whose own title or text is reworded. Rewrapping the source's lines isn't rewording.
+whose own title or text is reworded. Rewrapping the source's lines isn't rewording. A changed value is, but
+only where it changes a model's words.
 
 `check` fails if a shipped button is lost, or if a shipped model has no new file and isn't named with
 `--discontinued ID`. It also fails unless `--new-model ID` names exactly the models that have a new file
 and no shipped or kept one. It says nothing more of a model that stays out, unless its kept file is lost.
+
+`values` lists the figures, so that they can be signed off. It refuses whatever `build --first-edition`
+would, and writes no file. The values are sorted, and each has a line for every model:
+
+    wand
+      solo: no value
+      duo: steam wand (in hot, wand)
+      pro: milk frother (in hot, wand)
+
+The ids are the topics and warnings in that model's file whose own title, text or index terms use the
+value. If there are none, it says `(unused)`. Linking to such a topic, or requiring such a warning,
+isn't a use.
 
 The exit code is 1 for a mistake in the manual, a failed check or a lookup that finds nothing, and 2
 for arguments or files that can't be used.
@@ -48,6 +62,7 @@ A manual is UTF-8 text, like those in [example/](example). Ids are made of `a-z`
 |-|-|
 | `@manual Title`, `@edition 2`, `@model duo: Aster Duo` | The header, which comes first. It has a `@model` for each model. |
 | `@group large: duo pro` | Names some models or earlier groups. In any condition, it means what listing its models would. |
+| `@value hold: five seconds`, `@value dose for large: 250 ml` | A value's text for every model, or for those that meet a condition, written as in `@if`. |
 | `@topic ID: Title`, `@procedure ID: Title` | Begins a topic. A procedure is a topic that can have steps. |
 | `@warning ID: Title` | Begins a shared warning, which can have text, items, `@for` and `@if`. |
 | `@under ID` | Puts the topic below an earlier one in the contents. |
@@ -61,12 +76,12 @@ A manual is UTF-8 text, like those in [example/](example). Ids are made of `a-z`
 | `@button 120 replaces ID…` | Takes over just that button, even if the other topic is still there. |
 | `// Comment` | Is ignored. |
 
-Groups belong in the header, after the last `@model`. A group's id can't be `not`, a model's or another
-group's. Command-line options take only models.
+Groups and values belong in the header, after the last `@model`. A group's id can't be `not`, a model's
+or another group's. Command-line options take only models.
 
 Any other line is text. A paragraph, step or item runs until a blank line or the next `@` line, and
-indentation means nothing. `[[ID]]` and `[[ID|label]]` are links. A backslash before `@`, `[`, `/` or
-`\` makes that character plain.
+indentation means nothing. `[[ID]]` and `[[ID|label]]` are links. A backslash before `@`, `[`, `{`, `/`
+or `\` makes that character plain.
 
 Outside a comment, `@requires` is a mistake anywhere but as the line's own directive. To mention it in a
 paragraph, step, item or label, write `\@requires`. Any other `@` within a line is plain.
@@ -77,6 +92,31 @@ require a warning that the model lacks, or that has no text for it.
 Once a number has shipped, it stays with its topic's id even if its `@button` line is deleted. So a
 topic can be moved or retitled freely. To delete it, exclude it or change its id, write `@replaces`
 in the topic that takes its place.
+
+### Figures that differ by model
+
+    @group large: duo pro
+    @value torque for solo: 25 Nm
+    @value torque for large: 40 Nm
+    @value oil: HLP 32
+
+    @procedure drain: Changing the {{oil}}
+    @index {{oil}}
+    @step Tighten the plug to {{ torque }}.
+
+`{{ID}}` stands for the model's text. It works in paragraphs, steps, items, link labels, index terms, and
+the titles of topics and warnings. Each model's file is just what it would be if you had typed its values:
+links and the contents show the filled-in titles, and index terms are merged and sorted once filled in.
+
+- Values have their own set of ids. A value may have several lines, but no two can cover the same model,
+  even if they agree. No line is a fallback for another.
+- The text is all that follows the first colon. It can't look blank, or hold `[[`, `{{` or `@requires`.
+  It's plain words, and is never read as notation, even together with its neighbors.
+- It's a mistake if a model's file would use a value that has no line for that model. A use in a topic,
+  warning or branch that its file leaves out needs no value.
+- Outside a comment, any other `{{` is a mistake: unclosed, in the header, in a link's target, or with an
+  id that has no `@value` line, even in text that no model gets. To show one in a paragraph, step, item
+  or label, write `\{{`. Single braces and a lone `}}` are plain.
 
 ## The help file
 
@@ -104,8 +144,13 @@ that's passed on to be saved:
 - Each topic lists exactly the warnings that it requires. The file has those and no others, each with
   just that model's text, and with at least one paragraph or item.
 - The index lists a topic under a term exactly when an `@index` line for the model says so.
+- Each value in a title, text, label or index term is replaced by the text that was read for that model,
+  and none is missing. Which models a `@value` line or a group covers is part of parsing, so only tested.
 - No link, index entry, button or parent refers to a topic that the file doesn't have, and the parents
   form no cycle.
+
+**What's signed off.** `values` finds exactly the topics and warnings in a model's file that use each value.
+The lines that it prints from them, with each model's text, are only tested.
 
 **What's read.** Such a file decodes equal to what was encoded. Every file that's read is checked at run
 time for its checksum, for references to what it doesn't have, and for a cycle of parents. It's proved
@@ -130,6 +175,8 @@ and the checksum doesn't stop a forgery.
 - Parsing the manual and its conditions, accepting every manual that's correct, and the order and
   indentation of the contents. Generated runs of editions are compared with a plain model of the rules.
   They have nested topics, nested `@if` and `@else`, and two warnings with links and conditional text.
+- That a file is, byte for byte, what typing its values and listing its groups would give. Generated
+  manuals are compared with the same ones typed out for each model.
 - That no unusual line break or unseen character hides a directive, or passes for a warning's text.
 - That a misplaced `@requires` is refused.
 - The order of warnings and of the index, step numbers, the changes that `check` lists, and what the
@@ -138,4 +185,5 @@ and the checksum doesn't stop a forgery.
   an earlier release wrote.
 - Saving each new or kept file under its model's name, writing the folder whole despite a crash, and
   leaving alone whatever already has its name.
-- Size: a script builds 20,000 procedures for 10 models. It isn't proved that the program never panics.
+- Size: scripts build 20,000 procedures for 10 models, with and without 5,000 values. It isn't proved
+  that the program never panics.

@@ -2,11 +2,19 @@
 @edition 1
 @model solo: Aster Solo
 @model duo: Aster Duo
+@model pro: Aster Pro
+@group steam: duo pro
+@value cooling for not pro: an hour
+@value cooling for pro: two hours
+@value wand for duo: steam wand
+@value wand for pro: milk frother
+@value dose for solo: 100 ml
+@value dose for steam: 250 ml
 
 @warning hot: Hot water
-The boiler stays hot for an hour after the machine is switched off.
-@if duo
-  So does the [[wand|steam wand]].
+The boiler stays hot for {{cooling}} after the machine is switched off.
+@if steam
+  So does the [[wand|{{wand}}]].
 @end
 
 @topic care: Looking after the machine
@@ -18,14 +26,15 @@ Wipe the case with a damp cloth. Every two months, see [[descale]].
 @button 110
 @index limescale
 @requires hot
-@step Fill the tank with descaler.
-@if duo
+@step Fill the tank with {{dose}} of descaler.
+@if steam
   @step Open the steam valve.
 @end
 @step Hold the brew button until the tank is empty.
 
-@topic wand: The steam wand
-@for duo
+// The Solo has neither this topic nor the link to it, so it needs no value for the wand.
+@topic wand: The {{wand}}
+@for steam
 @button 200
 @index milk
-Purge the wand before and after each use.
+Purge the {{wand}} before and after each use.
