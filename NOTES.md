@@ -1,13 +1,17 @@
 # Notes
 
 ## Open questions
-None.
+- **Should `--step` show a procedure's warnings?** Its ticket goes straight from the heading to the step,
+  which would break rule 3: a technician can begin at any step, and the program can't know what they've
+  read. So every step is shown below all of its procedure's warnings, though they take room on a small
+  screen. A topic with no warnings is displayed just as the ticket says.
 
 ## Rules that must always hold
 1. If each edition is built against the one before, a help button that has ever shipped still opens its
    topic, or a replacement that we declared, even after its model has missed editions.
 2. No link, index entry or button leads to a topic that the machine's file doesn't have.
-3. Nobody is shown a procedure without first being shown the warnings that it requires.
+3. Nobody is shown a procedure without first being shown the warnings that it requires. That goes
+   for any one step of it too.
 4. A machine's file has all the topics that apply to its model, and no others.
 5. A help file reads back as it was compiled, and a damaged one is refused and not shown. So is one
    that refers to what it doesn't have, or whose parents form a cycle.
@@ -17,6 +21,9 @@ None.
 8. A machine never shows another model's value, or a gap or placeholder where its own should be.
 9. Each model's file is, byte for byte, what it would be with its values typed in and each group's
    models listed by hand.
+10. Going through a topic with `--step`, from 1 to the last, shows each of its own paragraphs, steps and
+    items exactly once, in order.
+11. A step has the same number and words by itself as it has in the whole topic.
 
 ## Other rules
 - Button numbers belong to each model, so one number may open different topics on different models.
@@ -62,6 +69,8 @@ None.
 - Index terms that differ only in case share an entry. Sorting and searching ignore case and accents.
 - Text is wrapped at spaces to 80 columns. Control characters and marks of text direction are
   displayed as U+FFFD.
+- A topic with no steps has no step 1, even if it has text. When a step is missing, not even the warnings
+  are displayed.
 - In an edition's folder, only names that end in `.hlp` and don't begin with a dot are read. Each has
   to be named for its model. The same goes for `discontinued/`, and a model can't be in both places.
   There has to be at least one file outside that subfolder. A plain file called `discontinued` is ignored.
