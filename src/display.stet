@@ -2,16 +2,20 @@
 import unicode
 import unicode/wrapping
 import ./help_file { Block, HelpFile, IndexEntry, Notice, Page, Span }
+import ./steps { StepNumber }
 import ./tree
 
 const page_width = 80
 const warning_margin = "! "
 
-pub fn topic(file: HelpFile, id: Str) -> List<Text> {
+// With a step, the rest of the topic's text is left out. Its warnings never are, since a reader
+// may begin at any step.
+pub fn topic(file: HelpFile, id: Str, step: StepNumber? = none) -> List<Text> {
   require file.is_complete(), file.topics.has(id)
+  require step is not some(number) or number <= steps.count(file.topics[id].blocks)
   spec shown = file.topics[id]
   spec top = heading(file, shown)
-  spec text = body(file, shown.blocks, page_width) + subtopics(file, id)
+  spec text = topic_text(file, id, step)
   spec text_at = result.size - text.size
 
   // Above the topic's text there's just its heading, and then lines that are marked as warnings.
@@ -25,7 +29,18 @@ pub fn topic(file: HelpFile, id: Str) -> List<Text> {
 
   page = file.topics[id]
   warnings = page.warnings.flat_map(required => warning(file, file.warnings[required]))
-  heading(file, page) + warnings + body(file, page.blocks, page_width) + subtopics(file, id)
+  heading(file, page) + warnings + topic_text(file, id, step)
+}
+
+fn topic_text(file: HelpFile, id: Str, step: StepNumber?) -> List<Text> {
+  claim if step is none {
+    result == body(file, file.topics[id].blocks, page_width) + subtopics(file, id)
+  }
+
+  blocks = file.topics[id].blocks
+  number = step else return body(file, blocks, page_width) + subtopics(file, id)
+  body(file, steps.blocks_of(blocks, number), page_width, steps_before: number - 1)
+    + ["", "Step {number} of {steps.count(blocks)}."]
 }
 
 spec fn shows_notice(lines: [Text], file: HelpFile, notice: Notice) -> Bool {
@@ -70,17 +85,17 @@ fn warning(file: HelpFile, notice: Notice) -> List<Text> {
 }
 
 // Steps are numbered here, since each model may have different ones.
-fn body(file: HelpFile, blocks: [Block], width: Int) -> List<Text> {
+fn body(file: HelpFile, blocks: [Block], width: Int, steps_before: Int = 0) -> List<Text> {
   claim shows_blocks(result, file, blocks)
 
-  var lines = List<Text>(), steps = 0
+  var lines = List<Text>(), number = steps_before
   for at, block in blocks {
     is_in_list = at > 0 and block.kind is not :paragraph and blocks[at - 1].kind is not :paragraph
     if not is_in_list { lines.push("") }
-    if block.kind is :step { steps += 1 }
+    if block.kind is :step { number += 1 }
     marker = match block.kind {
       :paragraph => ""
-      :step => "{steps}. ".pad_start(4)
+      :step => "{number}. ".pad_start(4)
       :item => "  - "
     }
 

@@ -81,6 +81,34 @@ test "warnings come before all of a procedure's text, wherever they were require
     """
 }
 
+test "one step keeps its number, and has no list of subtopics" {
+  topics = """
+    @topic top: Top
+    @procedure p: P
+    @under top
+    First this.
+    @step Start.
+    @step Stop.
+    @item Gently.
+
+    Wait.
+    @topic child: Child
+    @under p
+    """
+  file = file_of(topics)
+  expect topic(file, "p", step: 1)
+    == ["P", "=", "In: Top [top]", "", "First this.", "", " 1. Start.", "", "Step 1 of 2."]
+  expect topic(file, "p", step: 2)
+    == ["P", "=", "In: Top [top]", "", " 2. Stop.", "  - Gently.", "", "Wait.", "", "Step 2 of 2."]
+}
+
+test "every step comes below its procedure's warnings" {
+  file = file_of("@warning w: Hot\nWait.\n@procedure p: P\n@step Go.\n@step Go.\n@requires w")
+  step: StepNumber = each(1, 2)
+  expect topic(file, "p", step)
+    == ["P", "=", "", "! WARNING: Hot", "!", "! Wait.", "", " {step}. Go.", "", "Step {step} of 2."]
+}
+
 test "buttons are listed in the order of their numbers" {
   expect buttons(file_of("@topic a: A\n@button 100\n@button 9")) == ["  9  A [a]", "100  A [a]"]
   expect buttons(file_of("")) == []
