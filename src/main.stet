@@ -6,11 +6,12 @@ import printf
 import ./comparison
 import ./display
 import ./edition { Rejected }
-import ./help_file { ButtonNumber }
+import ./help_file { ButtonNumber, HelpFile }
 import ./keywords
 import ./manual { Manual }
 import ./parser { Source, Unreadable }
 import ./sign_off
+import ./steps { StepNumber }
 import ./storage { Unusable }
 import ./tree
 
@@ -77,8 +78,8 @@ type Command =
   | build(sources: Sources, Build)  // compile the manual's source files, in the order given
   | check(shipped: cli.File, new: cli.File, Check)  // check an edition against a shipped one
   | values(sources: Sources)  // list each model's values, and where they're used
-  | show(file: cli.File, topic: Text)  // display a topic
-  | press(file: cli.File, button: ButtonNumber)  // display what a help button opens
+  | show(file: cli.File, topic: Text, View)  // display a topic
+  | press(file: cli.File, button: ButtonNumber, View)  // display what a help button opens
   | contents(file: cli.File)  // display the contents tree
   | index(file: cli.File, word: Text?)  // display the keyword index, or the terms with WORD in them
   | buttons(file: cli.File)  // display the table of button numbers
@@ -99,7 +100,12 @@ data Check {
   new_models: List<Text>,    // a model that the shipped edition doesn't have
 }
 
+data View {
+  step: StepNumber?,  // display just this step, with the topic's warnings
+}
+
 Command is cli.Cli
+View is cli.Cli { step as "--step N" }
 
 Check is cli.Cli {
   discontinued as "--discontinued ID", new_models as "--new-model ID"
@@ -138,8 +144,8 @@ fn run(command: Command) {
     :build(sources, options) => build(sources, options)
     :check(shipped, new, options) => check(shipped.path(), new.path(), options)
     :values(sources) => list_values(sources)
-    :show(file, topic) => show(file.path(), topic)
-    :press(file, number) => press(file.path(), number)
+    :show(file, topic, view) => show(file.path(), topic, view.step)
+    :press(file, number, view) => press(file.path(), number, view.step)
     :contents(file) => print(display.contents(storage.read_help_file(file.path())))
     :index(file, word) => index(file.path(), word)
     :buttons(file) => print(display.buttons(storage.read_help_file(file.path())))
@@ -197,11 +203,11 @@ fn list_values(sources: Sources) {
   print(sign_off.report(source, edition.compile(source, edition.Edition())))
 }
 
-fn show(path: Path, topic: Str) {
+fn show(path: Path, topic: Str, step: StepNumber?) {
   claim if succeeds {
     last storage.read_help_file(from) returned file
       and from == path
-      and io.printed() == output_of(display.topic(file, topic))
+      and io.printed() == output_of(display.topic(file, topic, step))
   }
 
   file = storage.read_help_file(path)
@@ -210,20 +216,32 @@ fn show(path: Path, topic: Str) {
   }
 
   if not file.topics.has(topic) { fail NotFound { what: "topic '{topic}'" } }
-  print(display.topic(file, topic))
+  print_topic(file, topic, step)
 }
 
-fn press(path: Path, number: ButtonNumber) {
+fn press(path: Path, number: ButtonNumber, step: StepNumber?) {
   claim if succeeds {
     last storage.read_help_file(from) returned file
       and from == path
       and file.buttons.get(number) is some(pressed)
-      and io.printed() == output_of(display.topic(file, pressed.topic))
+      and io.printed() == output_of(display.topic(file, pressed.topic, step))
   }
 
   file = storage.read_help_file(path)
   button = file.buttons.get(number) else fail NotFound { what: "button {number}" }
-  print(display.topic(file, button.topic))
+  print_topic(file, button.topic, step)
+}
+
+fn print_topic(file: HelpFile, topic: Str, step: StepNumber?) {
+  if step is some(number) {
+    count = steps.count(file.topics[topic].blocks)
+    if number > count {
+      total = count.with_noun("step", "steps")
+      fail NotFound { what: "step {number} in '{topic}', which has {total}" }
+    }
+  }
+
+  print(display.topic(file, topic, step))
 }
 
 fn index(path: Path, word: Text?) {

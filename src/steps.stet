@@ -1,7 +1,7 @@
 // Divides a topic's text among its steps, so that they can be displayed one at a time.
 import ./help_file { Block }
 
-pub type StepNumber = u32 where it >= 1
+pub type StepNumber = Int where 1 <= it <= 4_294_967_295
 
 pub fn count(blocks: [Block]) -> Size { blocks.count(block => block.kind is :step) }
 
