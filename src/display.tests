@@ -1,3 +1,4 @@
+import ./help_file { BlockKind }
 import ./samples { file_of }
 
 const nested = """
@@ -131,4 +132,42 @@ test "wrapping keeps every word of a warning, in order and inside its margin" (
   expect marked.map(line => line[1..]).join(" ").words().list().join(" ")
     == "WARNING: {text} {text} - {text}"
   if sizes.all(size => size <= 60) { expect marked.all(line => line.char_count() <= 80) }
+}
+
+type Written { kind: BlockKind, sizes: List<WordSize>, is_for_duo: Bool }
+
+// Each block's words begin with its own position, so no two blocks look alike.
+fn source_of(blocks: [Written]) -> Text {
+  var source = ""
+  for at, block in blocks {
+    directive = if block.kind is :paragraph { "" } else { "@{block.kind.name} " }
+    words = block.sizes.map(size => "é".repeat(size)).join(" ")
+    text = "\n{directive}b{at} [[p]] {words}\n"
+    source.add(if block.is_for_duo { "@if duo\n{text}@end\n" } else { text })
+  }
+
+  source
+}
+
+test "each step is the whole topic's lines, cut where the next step begins" (
+  blocks: List<Written>,
+) {
+  model = each("solo", "duo")
+  file = file_of("@warning w: W\nWait.\n@procedure p: P\n@requires w\n{source_of(blocks)}", model)
+  top: List<Text> = ["P", "=", "", "! WARNING: W", "!", "! Wait."]
+  total = blocks.count(block => block.kind is :step and (model == "duo" or not block.is_for_duo))
+  expect steps.count(file.topics["p"].blocks) == total
+
+  var screens: List<List<Text>> = [[]]
+  for line in topic(file, "p")[top.size..] {
+    if line.trim_start().starts_with("{screens.size + 1}. ") { screens.push([""]) }
+    screens[screens.size - 1].push(line)
+  }
+
+  expect screens.size == max(total, 1)
+  for number in 1..=total {
+    text = screens[number - 1]
+    gap: List<Text> = if text.last() == "" { [] } else { [""] }
+    expect topic(file, "p", step: number) == top + text + gap + ["Step {number} of {total}."]
+  }
 }
