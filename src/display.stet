@@ -37,6 +37,16 @@ fn topic_text(file: HelpFile, id: Str, step: StepNumber?) -> List<Text> {
     result == body(file, file.topics[id].blocks, page_width) + subtopics(file, id)
   }
 
+  // By itself or not, a step has the number and the words of its place in the whole topic.
+  spec all = file.topics[id].blocks
+  claim every at, block in all {
+    if step is not some(number) or steps.start_of(all, number) <= at < steps.end_of(all, number) {
+      every line in block_lines(file, block, steps.count(all[..at + 1]), page_width) {
+        result.has(line)
+      }
+    }
+  }
+
   blocks = file.topics[id].blocks
   number = step else return body(file, blocks, page_width) + subtopics(file, id)
   body(file, steps.blocks_of(blocks, number), page_width, steps_before: number - 1)
@@ -87,22 +97,31 @@ fn warning(file: HelpFile, notice: Notice) -> List<Text> {
 // Steps are numbered here, since each model may have different ones.
 fn body(file: HelpFile, blocks: [Block], width: Int, steps_before: Int = 0) -> List<Text> {
   claim shows_blocks(result, file, blocks)
+  claim every at, block in blocks {
+    every line in block_lines(file, block, steps_before + steps.count(blocks[..at + 1]), width) {
+      result.has(line)
+    }
+  }
 
   var lines = List<Text>(), number = steps_before
   for at, block in blocks {
     is_in_list = at > 0 and block.kind is not :paragraph and blocks[at - 1].kind is not :paragraph
     if not is_in_list { lines.push("") }
     if block.kind is :step { number += 1 }
-    marker = match block.kind {
-      :paragraph => ""
-      :step => "{number}. ".pad_start(4)
-      :item => "  - "
-    }
-
-    lines.append(wrap(marker, block_text(file, block), width))
+    lines.append(block_lines(file, block, number, width))
   }
 
   lines
+}
+
+fn block_lines(file: HelpFile, block: Block, number: Int, width: Int) -> List<Text> {
+  marker = match block.kind {
+    :paragraph => ""
+    :step => "{number}. ".pad_start(4)
+    :item => "  - "
+  }
+
+  wrap(marker, block_text(file, block), width)
 }
 
 fn block_text(file: HelpFile, block: Block) -> Text {
