@@ -16,6 +16,7 @@ disappear, displays a help file, and checks a new edition against a shipped one.
 
     ./helpc press v2/duo.hlp 110     # what a help button opens
     ./helpc show v2/duo.hlp care     # a topic, by its id
+    ./helpc show v2/duo.hlp clean --step 2    # just one step; press takes it too
     ./helpc contents v2/duo.hlp
     ./helpc index v2/duo.hlp milk    # or the whole index, without a word
     ./helpc buttons v2/duo.hlp
@@ -50,6 +51,27 @@ would, and writes no file. The values are sorted, and each has a line for every 
 The ids are the topics and warnings in that model's file whose own title, text or index terms use the
 value. If there are none, it says `(unused)`. Linking to such a topic, or requiring such a warning,
 isn't a use.
+
+`show` and `press` take `--step N`, from 1 to 4294967295, to display one step of a procedure:
+
+    Running the cleaning cycle
+    ==========================
+    In: Looking after the machine [care]
+
+    ! WARNING: Hot water
+    !
+    ! The boiler stays hot for an hour after the machine is switched off.
+    !
+    ! So does the steam wand [wand].
+
+     2. Open the steam valve.
+
+    Step 2 of 3.
+
+Steps are counted as that model's file numbers them. A step has the paragraphs and items that follow it,
+and step 1 also has any before it. **The procedure's warnings come before every step,** since a technician
+may begin at any of them. If there's no such step, nothing is displayed, and the message says how many
+the topic has.
 
 The exit code is 1 for a mistake in the manual, a failed check or a lookup that finds nothing, and 2
 for arguments or files that can't be used.
@@ -158,9 +180,14 @@ that the contents of a file which passes have a line for every topic.
 
 **What's shown.** When `show` or `press` succeeds, it has printed the topic that was asked for, or that
 the button opens. After the heading come the title and every paragraph and item of every warning that
-the topic lists, in lines marked with `!`, and only then all of the topic's own text. The order in which
-the steps and paragraphs are printed is only tested. So are the wording of links and headings, and that
-wrapping text into rows loses no word.
+the topic lists, in lines marked with `!`, and only then all of the topic's own text, or with `--step` all
+of that step's. The order in which the steps and paragraphs are printed is only tested. So are the wording
+of links and headings, and that wrapping text into rows loses no word.
+
+A procedure's text is divided among its steps so that each paragraph, step and item goes with exactly one,
+in order. With `--step`, each of that step's is printed with the number and words that it has in the whole
+topic. It's only tested that they're printed just once, that the rest of the text is left out, and that a
+missing step is refused.
 
 **What's checked.** `check` compares the two editions that it was given. It finds a fault exactly when a
 button or a model is lost, or `--new-model` doesn't name just the models whose new files have nothing to be
@@ -179,11 +206,11 @@ and the checksum doesn't stop a forgery.
   manuals are compared with the same ones typed out for each model.
 - That no unusual line break or unseen character hides a directive, or passes for a warning's text.
 - That a misplaced `@requires` is refused.
-- The order of warnings and of the index, step numbers, the changes that `check` lists, and what the
-  other commands print.
+- The order of warnings and of the index, how step numbers and `Step 2 of 3.` are written, the changes
+  that `check` lists, and what the other commands print.
 - Finding the help files in a folder and its `discontinued/`, noticing a damaged one, and reading one that
   an earlier release wrote.
 - Saving each new or kept file under its model's name, writing the folder whole despite a crash, and
   leaving alone whatever already has its name.
-- Size: scripts build 20,000 procedures for 10 models, with and without 5,000 values. It isn't proved
-  that the program never panics.
+- Size: scripts build 20,000 procedures for 10 models, with and without 5,000 values, and show single
+  steps of a procedure that has 200,000. It isn't proved that the program never panics.
