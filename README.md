@@ -148,60 +148,64 @@ That's in Stet's binary format, which Stet's BYTES guide specifies for readers i
 
 ## What's proved, and what's tested
 
-The proofs begin once the manual has been parsed, and are about the builds that succeed. Parsing is only
-tested.
+The proofs begin once the manual has been parsed. Parsing is only tested, and that includes working out
+which models each topic, warning, `@if`, group and `@value` line is for. The proofs say what's true when a
+command succeeds. That it does succeed on correct input is only tested.
 
 **What's built.** Nothing is written unless every model compiled, and then each model has one file.
 It's compiled against that model's file in the edition that was read from `--shipped`. Only
-`--first-edition` or `--new-model` lets a model go without one. For each model that was read and that
-the manual lacks, and for no other, the contents that were read are passed on to be kept. In each new file
-that's passed on to be saved:
+`--first-edition` or `--new-model` lets a model go without a shipped file. The files to keep are exactly
+those that were read for models which the manual lacks, unchanged. In each new file, before it's saved:
 
 - Every shipped button opens the same topic, or a replacement that the manual declares for that model.
-  Each `@button` line for the model opens the topic that it's in, and there are no other buttons.
-- A button's history has what it opened or remembered in the shipped file, and nothing else except
-  what its own `@button` line says that it replaces. Each replacement of a whole topic was declared.
+  Each `@button` line for the model opens the topic that it's in. There are no other buttons.
+- Each button has a history, which `check` relies on. It names every other topic that the shipped file
+  gave for that button, and adds only those that the button's own line says it replaces.
+- A topic is recorded as replacing another only if it has a `@replaces` line that says so.
 - There are exactly the topics that are for the model. Each has its own title and parent, and just the
   text and steps that were written for that model, in order.
 - Each topic lists exactly the warnings that it requires. The file has those and no others, each with
   just that model's text, and with at least one paragraph or item.
-- The index lists a topic under a term exactly when an `@index` line for the model says so.
-- Each value in a title, text, label or index term is replaced by the text that was read for that model,
-  and none is missing. Which models a `@value` line or a group covers is part of parsing, so only tested.
+- The index lists a topic under a term exactly when an `@index` line for the model says so. Case is ignored,
+  and `ß` counts as `ss`, so even `Masse` and `Maße` are one term.
+- Each value in a title, text, label or index term is replaced by that model's text, and none is missing.
 - No link, index entry, button or parent refers to a topic that the file doesn't have, and the parents
   form no cycle.
 
 **What's signed off.** `values` finds exactly the topics and warnings in a model's file that use each value.
 The lines that it prints from them, with each model's text, are only tested.
 
-**What's read.** Such a file decodes equal to what was encoded. Every file that's read is checked at run
-time for its checksum, for references to what it doesn't have, and for a cycle of parents. It's proved
-that the contents of a file which passes have a line for every topic.
+**What's read.** Encoding a compiled file and decoding it again loses nothing. That the topics keep their
+order is only tested. Every file that's read is checked at run time for its checksum, for references to
+what it doesn't have, and for a cycle of parents. If it passes, it's proved that its contents tree has a
+line for every topic.
 
-**What's shown.** When `show` or `press` succeeds, it has printed the topic that was asked for, or that
-the button opens. After the heading come the title and every paragraph and item of every warning that
-the topic lists, in lines marked with `!`, and only then all of the topic's own text, or with `--step` all
-of that step's. The order in which the steps and paragraphs are printed is only tested. So are the wording
-of links and headings, and that wrapping text into rows loses no word.
+**What's shown.** `show` prints the topic that it's given, and `press` the one that the button opens.
 
-A procedure's text is divided among its steps so that each paragraph, step and item goes with exactly one,
-in order. With `--step`, each of that step's is printed with the number and words that it has in the whole
-topic. It's only tested that they're printed just once, that the rest of the text is left out, and that a
-missing step is refused.
+- After the heading come the title and all the text of every warning that the topic requires, in lines
+  marked with `!`. Only then comes all of the topic's own text, or with `--step` all of that step's.
+- In a topic that has steps, each paragraph, step and item belongs to exactly one step, and going from the
+  first step to the last keeps them in order.
+- A step has the same number and words by itself as it has in the whole topic.
 
-**What's checked.** `check` compares the two editions that it was given. It finds a fault exactly when a
-button or a model is lost, or `--new-model` doesn't name just the models whose new files have nothing to be
-compared with. It exits with 0 only if it finds none. If each of a model's files is built against the one
+It's only tested that the file, topic, button and step are the ones on the command line; that the lines of
+text are printed in order and just once; that wrapping loses no word; and that `--step` leaves the other
+steps out, and refuses a missing one. So is the wording of links and headings.
+
+**What's checked.** `check` compares the two editions that it was given, and exits with 0 only if it finds
+no fault. It finds one exactly when a shipped button is lost, a model is lost without `--discontinued`, or
+`--new-model` doesn't name exactly the new models. If each of a model's files is built against the one
 before, the newest passes the button check against all the earlier ones. That a kept file gets from one
-folder to the next, through editions that its model misses, is only tested. `check` believes the new
-file's histories and replacements, however old they are. Those are proved only of files that `build` made,
-and the checksum doesn't stop a forgery.
+folder to the next, through editions that its model misses, is only tested.
+
+`check` believes the histories and replacements in the new file, however old they are. They're proved
+right only for files that `build` made, and the checksum doesn't stop a forgery.
 
 **Only tested:**
 
-- Parsing the manual and its conditions, accepting every manual that's correct, and the order and
-  indentation of the contents. Generated runs of editions are compared with a plain model of the rules.
-  They have nested topics, nested `@if` and `@else`, and two warnings with links and conditional text.
+- The whole way from a manual's text to its files, and the order and indentation of the contents.
+  Generated runs of editions are compared with a plain model of the rules. They have nested topics,
+  nested `@if` and `@else`, and two warnings with links and conditional text.
 - That a file is, byte for byte, what typing its values and listing its groups would give. Generated
   manuals are compared with the same ones typed out for each model.
 - That no unusual line break or unseen character hides a directive, or passes for a warning's text.
