@@ -70,3 +70,80 @@ Each was tried. They follow the written rules, but could hurt a user.
 - Escapes, no-break spaces, and index terms in Greek, Cyrillic and accented Latin letters.
 - 100,000 topics, 300 models, a tree 5,000 deep, and 50,000 nested `@if` lines, buttons or warnings in one
   topic. No command took over 6 s.
+
+## 2027-01-08, at 78d008d
+A second review of the same code, which looked where the one above didn't. That one's three bugs still stand.
+
+### Bugs, worst first
+All three are small, and arise only in some languages. Manuals are written as above.
+
+**4. `index` doesn't find a term that's in the index, if a letter is encoded the other way.** Build
+`@topic t: T / @index ガス / @topic u: U / @index ガス`, with the first `ガ` as U+30AB U+3099, as in text pasted
+from a Mac's file name, and the second as the usual U+30AC. Run `index v/a.hlp ガス`, with U+30AC.
+
+- Right: the entry, with t and u. The word is, byte for byte, u's own `@index` term, and the build has merged
+  the two as one term. An `Öl` in either form is found.
+- Seen: `this file has no index term with 'ガス' in it`, and exit code 1, though the whole index shows it.
+  The same goes for Korean `필터`, and for Hindi `फ़िल्टर`, whose first letter is U+095E or U+092B U+093C.
+
+**5. Rewrapping Japanese text changes it, and `check` lists that as rewording.** Build
+`@topic t: T / 電源を切ってから / カバーを外す。` as v1, and `@topic t: T / 電源を切ってからカバーを / 外す。` as v2.
+Run `check v1 v2`.
+
+- Right: no change. README.md says that "rewrapping the source's lines isn't rewording". If that's meant only
+  of breaks at spaces, it's the sentence that's wrong.
+- Seen: `a: the topic 't' is reworded`. `show` has a space wherever the source's line broke, as in
+  `電源を切ってから カバーを外す。`
+
+**6. Turkish terms that differ only in case get two index entries.** Build
+`@topic t: T / @index İptal / @topic u: U / @index iptal`, and run `index`.
+
+- Right: one entry, with t and u. By NOTES.md, terms that differ only in case share an entry.
+- Seen: `İptal` with t, and `iptal` with u. Likewise `Isı` and `ısı`. A search for `iptal` does find both.
+
+### Gaps, for the owner to decide
+Each was tried. They follow the written rules, but could hurt a user. The first three matter most.
+
+- **A warning that no topic requires is left out without a word.** A writer may well put one where it applies:
+  `@procedure t: Drain / @step Open the valve. / @warning hot: Hot water / The water scalds.` That builds, and
+  the warning is in no file. Any paragraphs that were meant for the topic after it vanish with it. Only a later
+  `@step` or the like gives it away.
+- **`check --discontinued b` passes a kept file that's out of date, and a button can then open the wrong topic.**
+  v2 gives b a button 2, for u. v3 drops b, and is built against v1 by mistake. `check v2 v3 --discontinued b`
+  says that every shipped button reaches its topic. b returns in v4, with `@button 2` in t. That builds against
+  v3, `check v3 v4` passes, and b's button 2 now opens t. Only `check v2 v4` notices.
+- **A new model can get a procedure without its warning.** Suppose that `@requires hot` is within `@if a` and
+  again within `@if b`, and the steps are for all. Add a model c, and it has the steps and no warning. `check`
+  says only `c: the model is new`.
+- **A machine can show a placeholder for a value.** `Open C:\{{dir}}\today.txt` is shown as
+  `Open C:{{dir}}\today.txt`, since the backslash is an escape. `{torque}` and `{torque}}` are shown as typed.
+  The only hint is that `values` doesn't count the use.
+- **A line of text that begins with `//` is dropped, even within a step.**
+  `@step Copy the file to / //server/logs before you switch off, or / the settings are lost.` is shown as
+  `Copy the file to the settings are lost.` But a comment at the end of a line is shipped, as in
+  `@value torque: 40 Nm // ask Bob`.
+- **A button can open a page with nothing but its heading,** if all of a procedure's steps are within an `@if`
+  that the model doesn't meet. And a topic that's for no model, such as `@for not a` under a parent for a,
+  isn't pointed out.
+- **`check` doesn't compare a replacement's text.** If `Tighten to 25 Nm` becomes `52 Nm` as the topic's id
+  changes, it lists only the removed topic, the new one and the moved button. If the topic has no button and
+  no `@replaces`, a warning that's lost in the renaming isn't listed either.
+- **Kept files are lost if a copy changes the case of their names,** to `DISCONTINUED` or `B.HLP`. The next
+  build leaves them out, and `check` passes.
+- **Another manual's folder passes as `--shipped`,** if its model ids are the same and its buttons don't clash.
+  Neither `build` nor `check` mentions that the manual's title or the model's name differs.
+- **`--discontinued` accepts any word,** such as a misspelled model, or one that's still built.
+
+### What else was tried, and found right
+- 1,000 random manuals against a model of the notation and the layout, written for this review. They had groups,
+  nested `@if` and `@else`, escapes, labels, and values that look like notation. All 3,000 pages matched exactly.
+  Each manual gave the same bytes when split over three files and rewrapped, with tabs, comments, CR LF and
+  byte-order marks.
+- 8,000 garbled copies of the example manual: no panic, and nothing written for one that was refused.
+- Searches for 2,933 letters in their other cases and forms. Besides bug 4, case isn't ignored in some rare
+  letters and scripts, such as Coptic and Cherokee.
+- Folders named with `.`, `..`, a final slash or bytes that aren't UTF-8; one edition inside another; a named pipe
+  among the help files; a write that fails, which leaves nothing behind; and output to a full disk.
+- A 300 MB manual, 3 million items in a topic, a paragraph with 200,000 links or values, 200,000 index terms,
+  replacements or mistakes, and 1,000 models with 5,000 groups or 100,000 topics. The slowest took 15 s, to
+  report 2,000 broken links for each of 1,000 models.
