@@ -72,6 +72,31 @@ test "a misplaced @requires stops the build" with scenarios {
   })
 }
 
+test "a warning that no @requires line names stops build and values" with scenarios {
+  with_tool(() => {
+    write_file(
+      "bad.manual",
+      """
+        @manual Presses
+        @edition 1
+        @model a: Press A
+        @procedure drain: Draining
+        @step Open the valve.
+        @warning hot: Hot water
+        The water scalds.
+        """,
+    )
+    for command in ["build --first-edition --out v1", "build --first-edition", "values"] {
+      expect run_command("{command} bad.manual") == CommandResult {
+        exit_code: 1,
+        stderr: "bad.manual:6: no @requires line names the warning 'hot'\n",
+      }
+    }
+
+    expect read_file_bytes("v1/a.hlp") is none
+  })
+}
+
 test "build never touches a folder that's already there" with scenarios {
   with_tool(() => {
     expect run_command("build --first-edition header topics --out v1").exit_code == 0
