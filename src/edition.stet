@@ -61,6 +61,7 @@ pub fn check_baseline(source: Manual, shipped: Edition, new_models: [Text]) {
 
 pub fn compile(source: Manual, shipped: Edition) -> List<HelpFile> {
   claim if succeeds { is_edition_of(result, source, shipped) }
+  claim if succeeds { manual.requires_every_warning(source) }
 
   var files = List<HelpFile>(), models_by_mistake = Map<Mistake, List<Text>>()
   models = source.models.keys()

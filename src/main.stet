@@ -24,6 +24,11 @@ claim before storage.save_edition(_, files, kept) {
     and edition.keeps_absent_models(kept, source, shipped)
 }
 
+// No warning is left out of an edition just because nothing names it.
+claim before storage.save_edition(_, _, _) {
+  last edition.compile(source, _) returned _ and manual.requires_every_warning(source)
+}
+
 // No shipped model is forgotten, or saved in both places.
 claim before storage.save_edition(_, files, kept) {
   last edition.compile(_, shipped) returned _

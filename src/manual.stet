@@ -143,6 +143,17 @@ pub fn Manual.includes_warning(self, id: Str, model: Str) -> Bool {
   @warnings.get(id) is some(warning) and warning.models.has(model)
 }
 
+// Each warning is named by a @requires line, whatever models that line is for.
+pub spec fn requires_every_warning(source: Manual) -> Bool {
+  every id, _ in source.warnings { has_requires_line(id, source.topics) }
+}
+
+pub spec fn has_requires_line(warning: Str, topics: Map<Text, Topic>) -> Bool {
+  any _, topic in topics {
+    any line in topic.required_warnings { line.value == warning }
+  }
+}
+
 // Following the @under lines from any topic comes to an end.
 pub spec fn is_acyclic(topics: Map<Text, Topic>) -> Bool {
   every ids: List<Text> {
