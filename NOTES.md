@@ -24,6 +24,7 @@
 10. Going through a topic with `--step`, from 1 to the last, shows each of its own paragraphs, steps and
     items exactly once, in order.
 11. A step has the same number and words by itself as it has in the whole topic.
+12. A manual never builds if it has a warning that no `@requires` line names.
 
 ## Other rules
 - Button numbers belong to each model, so one number may open different topics on different models.

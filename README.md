@@ -109,7 +109,8 @@ Outside a comment, `@requires` is a mistake anywhere but as the line's own direc
 paragraph, step, item or label, write `\@requires`. Any other `@` within a line is plain.
 
 A link to a topic that a model lacks is a mistake, so put it inside an `@if`. It's also a mistake to
-require a warning that the model lacks, or that has no text for it.
+require a warning that the model lacks, or that has no text for it. So is a warning that no `@requires`
+line names. A line in any source file counts, even in a topic or branch that no model gets.
 
 Once a number has shipped, it stays with its topic's id even if its `@button` line is deleted. So a
 topic can be moved or retitled freely. To delete it, exclude it or change its id, write `@replaces`
@@ -152,10 +153,11 @@ The proofs begin once the manual has been parsed. Parsing is only tested, and th
 which models each topic, warning, `@if`, group and `@value` line is for. The proofs say what's true when a
 command succeeds. That it does succeed on correct input is only tested.
 
-**What's built.** Nothing is written unless every model compiled, and then each model has one file.
-It's compiled against that model's file in the edition that was read from `--shipped`. Only
-`--first-edition` or `--new-model` lets a model go without a shipped file. The files to keep are exactly
-those that were read for models which the manual lacks, unchanged. In each new file, before it's saved:
+**What's built.** Nothing is written unless a `@requires` line names each warning and every model
+compiled, and then each model has one file. It's compiled against that model's file in the edition that
+was read from `--shipped`. Only `--first-edition` or `--new-model` lets a model go without a shipped file.
+The files to keep are exactly those that were read for models which the manual lacks, unchanged. In each
+new file, before it's saved:
 
 - Every shipped button opens the same topic, or a replacement that the manual declares for that model.
   Each `@button` line for the model opens the topic that it's in. There are no other buttons.

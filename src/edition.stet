@@ -63,7 +63,9 @@ pub fn compile(source: Manual, shipped: Edition) -> List<HelpFile> {
   claim if succeeds { is_edition_of(result, source, shipped) }
   claim if succeeds { manual.requires_every_warning(source) }
 
-  var files = List<HelpFile>(), models_by_mistake = Map<Mistake, List<Text>>()
+  unrequired = unrequired_warnings(source)
+  var files = List<HelpFile>()
+  var models_by_mistake = Map.of(unrequired, mistake => (mistake, List<Text>()))
   models = source.models.keys()
   for at, model in models {
     invariant if files.size == at { files.map(file => file.model) == models[..at] }
@@ -80,8 +82,22 @@ pub fn compile(source: Manual, shipped: Edition) -> List<HelpFile> {
     files.push(file)
   }
 
-  if files.size != source.models.size { fail Rejected { reasons: describe(models_by_mistake) } }
+  if files.size != source.models.size or not unrequired.is_empty() {
+    fail Rejected { reasons: describe(models_by_mistake) }
+  }
+
   files
+}
+
+// These are mistakes in the manual as a whole, so a @requires line counts even if no model gets it.
+fn unrequired_warnings(source: Manual) -> List<Mistake> {
+  claim result.is_empty() == manual.requires_every_warning(source)
+
+  required = source.required_warnings()
+  source.warnings.keys().filter(id => not required.has(id)).map(id => Mistake {
+    place: source.warnings[id].place,
+    message: "no @requires line names the warning '{id}'",
+  })
 }
 
 // Each model has one file, which was compiled against that same model's shipped buttons.
@@ -91,9 +107,12 @@ pub spec fn is_edition_of(files: [HelpFile], source: Manual, shipped: Edition) -
   }
 }
 
-// A mistake that many models share is only reported once.
+// A mistake that many models share is only reported once. One in the whole manual lists no models.
 fn describe(models_by_mistake: Map<Mistake, List<Text>>) -> List<Text> {
   var entries = models_by_mistake.entry_list()
   entries.sort_by(entry => entry.key.place.map(place => (place.file, place.line)) else ("", 0))
-  entries.map(entry => "{entry.key.describe()} (for {entry.value.join(", ")})")
+  entries.map(entry => {
+    models = if entry.value.is_empty() { "" } else { " (for {entry.value.join(", ")})" }
+    "{entry.key.describe()}{models}"
+  })
 }

@@ -26,6 +26,35 @@ test "a mistake for any model rejects the edition, and is reported once, in orde
   }
 }
 
+test "each warning that nothing requires is reported once, along with the other mistakes" {
+  source = manual_of("""
+    @warning live: Live
+    @for not solo duo pro
+    @procedure p: P
+    // @requires hot
+    @step Write \\@requires hot.
+    @requires hto
+    @warning hot: Hot
+    It burns.
+    """)
+  expect compile(source, Map()) fails Rejected {
+    reasons: [
+      "m:1: no @requires line names the warning 'live'",
+      "m:6: the required warning 'hto' doesn't exist (for solo, duo, pro)",
+      "m:7: no @requires line names the warning 'hot'",
+    ],
+  }
+}
+
+test "a @requires line counts in any source file, even if no model gets it" {
+  warning = "@warning w: W\nHot."
+  topic = "@topic t: T\n"
+    + each("@for not solo duo pro\n@requires other w", "@if solo duo pro\n@else\n@requires w\n@end")
+  (first, second) = each((warning, topic), (topic, warning))
+  sources = [samples.header, first, second].map(text => parser.Source { name: "m", text })
+  expect compile(parser.parse(sources), Map()).all(file => file.warnings.is_empty())
+}
+
 test "each model either has a shipped file or is said to be new" {
   source = manual_of("")
   shipped = edition_of([file_of("", "solo"), file_of("", "duo")])
@@ -56,6 +85,7 @@ type Edit =
   | move(Subject, parent: Subject?, Scope?)
   | retire(Subject, Scope, heir: Subject)
   | set_warning_scope(Hazard, Scope)
+  | set_spare(Hazard, Bool)
   | rewrite_warning(Hazard, Sentence, Sentence?)
   | add(Subject, Clauses, Part)
   | clear(Subject)
@@ -69,7 +99,12 @@ type Part =
 
 type Placed { subject: Subject, clauses: Clauses, part: Part }
 type Sentence { clauses: Clauses = [], link: Subject? = none }
-type Caution { scope: Scope = :everywhere, sentences: List<Sentence> = [Sentence {}] }
+
+type Caution {
+  scope: Scope = :everywhere,
+  sentences: List<Sentence> = [Sentence {}],
+  is_spare: Bool = true,  // It's required by a topic that no machine gets.
+}
 
 type Draft {
   scopes: Map<Subject, Scope>,  // From the @for lines. A topic that's for :nowhere is deleted.
@@ -132,6 +167,7 @@ fn Draft.edited(self, change: Edit) -> Draft {
       draft.parts.push(Placed { subject: heir, clauses: [], part: :replaces(subject) })
     }
     :set_warning_scope(hazard, scope) => draft.cautions[hazard].scope = scope
+    :set_spare(hazard, is_spare) => draft.cautions[hazard].is_spare = is_spare
     :rewrite_warning(hazard, one, none) => draft.cautions[hazard].sentences = [one]
     :rewrite_warning(hazard, one, some(two)) => draft.cautions[hazard].sentences = [one, two]
     :add(subject, clauses, part) => {
@@ -158,6 +194,11 @@ fn Draft.source(self) -> Text {
       link = if sentence.link is some(subject) { " [[{subject.name}|See]]" } else { "" }
       text.add(enclosed("Risk {at}.{link}", sentence.clauses))
     }
+  }
+
+  text.add("@topic spare: S\n@for {condition(:nowhere)}\n")
+  for hazard, caution in @cautions {
+    if caution.is_spare { text.add("@requires {hazard.name}\n") }
   }
 
   for subject in Subject.all.filter(each => @is_written(each)) {
@@ -188,6 +229,13 @@ fn Draft.has_parents_first(self) -> Bool {
   @parents.all(
     (child, parent) => not @is_written(child) or (@is_written(parent) and Int(parent) < Int(child))
   )
+}
+
+fn Draft.names_every_warning(self) -> Bool {
+  @cautions.all((hazard, caution) => {
+    caution.is_spare
+      or @parts.any(each => @is_written(each.subject) and each.part == :warning(hazard))
+  })
 }
 
 fn Draft.has(self, subject: Subject, machine: Machine) -> Bool {
@@ -404,7 +452,7 @@ fn expect_editions(batches: [List<Edit>], first: [Edit] = button_and_warning) {
 
     expected = Machine.all.filter_map(machine => next.expected(machine, opens[machine]))
     last = history.last()?.files else Edition()
-    if expected.size < Machine.all.size {
+    if expected.size < Machine.all.size or not next.names_every_warning() {
       expect compile(manual_of(next.source()), last) fails Rejected { .. }
       continue
     }
@@ -465,6 +513,14 @@ test "each way of limiting a warning's link, its target and its use matches the 
       :set_scope(:c, each(Scope.all)),
       :add(:b, [:in_if(:not_solo), :in_else(each(Scope.all))], :warning(:hot)),
     ],
+  ])
+}
+
+test "each way of limiting or deleting a warning's only use matches the model" {
+  expect_editions([
+    [:set_spare(:hot, false), :add(:c, [:in_if(each(Scope.all))], :warning(:hot))],
+    [:set_scope(:c, each(Scope.all))],
+    [:clear(:c)],
   ])
 }
 

@@ -143,12 +143,18 @@ pub fn Manual.includes_warning(self, id: Str, model: Str) -> Bool {
   @warnings.get(id) is some(warning) and warning.models.has(model)
 }
 
-// Each warning is named by a @requires line, whatever models that line is for.
+// Returns the ids that the @requires lines name, whatever models they're for.
+pub fn Manual.required_warnings(self) -> Set<Text> {
+  claim every id: Text { result.has(id) == has_requires_line(id, @topics) }
+
+  Set.of(@topics.keys().flat_map(id => @topics[id].required_warnings.map(line => line.value)))
+}
+
 pub spec fn requires_every_warning(source: Manual) -> Bool {
   every id, _ in source.warnings { has_requires_line(id, source.topics) }
 }
 
-pub spec fn has_requires_line(warning: Str, topics: Map<Text, Topic>) -> Bool {
+spec fn has_requires_line(warning: Str, topics: Map<Text, Topic>) -> Bool {
   any _, topic in topics {
     any line in topic.required_warnings { line.value == warning }
   }

@@ -41,7 +41,10 @@ test "a use is in the own title, text or index terms of what the model's file ha
     @end
     @warning mind: Mind \{\{v}}
     It's \{\{v}}.
-    @warning not-required: \{\{v}}
+    @warning in-no-file: \{\{v}}
+    @topic spare: S
+    @for not solo duo pro
+    @requires in-no-file
     """)
     == [
       "v",

@@ -66,6 +66,7 @@ fn condition(scope: Scope, typed: Typed) -> Str {
 
 fn Draft.source(self, typed: Typed) -> Text {
   var text = "@warning w: {@warning_title.source(typed, false)}\n{@warning.source(typed, true)}\n"
+    + "@topic spare: S\n@for not solo duo pro\n@requires w\n"
     + "@topic a: A\n@index é\n"
     + "@procedure x: {@title.source(typed, false)}\n@for {condition(@scope, typed)}\n"
   for line in @lines {
