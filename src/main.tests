@@ -946,3 +946,114 @@ test "show and press print the warnings before a later step too" with scenarios 
     }
   })
 }
+
+const draining_1 = """
+  @manual Presses
+  @edition 1
+  @model a: Press A
+  @model b: Press B
+  @warning hot: Hot water
+  The water scalds.
+  @procedure drain: Draining
+  @button 1
+  @if a b
+  @requires hot
+  @end
+  @step Open the valve.
+  @topic weight: Gewicht
+  @index Masse
+  @topic size: Abmessungen
+  @index Maße
+  @topic data: Daten
+  @index MAẞE
+  @index MASSE
+  """
+
+const draining_2 = """
+  @manual Presses
+  @edition 2
+  @model a: Press A
+  @model b: Press B
+  @model c: Press C
+  @warning hot: Hot water
+  The water scalds.
+  @procedure drain: Draining
+  @button 1
+  @if a b
+  @requires hot
+  @end
+  @step Open the valve.
+  @topic weight: Gewicht
+  @index Masse
+  @topic size: Abmessungen
+  @index Maße
+  @if b
+  @button 2
+  @end
+  @topic data: Daten
+  @index MAẞE
+  @index MASSE
+  @procedure flush: Flushing
+  @if a
+  @requires hot
+  @end
+  @step Run the pump.
+  """
+
+const draining_3 = """
+  @manual Presses
+  @edition 3
+  @model a: Press A
+  @model c: Press C
+  @warning hot: Hot water
+  The water scalds.
+  @procedure drain: Draining
+  @button 1
+  @if a
+  @requires hot
+  @end
+  @step Open the valve.
+  @topic weight: Gewicht
+  @index Masse
+  @topic size: Abmessungen
+  @index Maße
+  @topic data: Daten
+  @index MAẞE
+  @index MASSE
+  @procedure flush: Flushing
+  @if a
+  @requires hot
+  @end
+  @step Run the pump.
+  """
+
+// Ships v1 for a and b, and then v2, which adds c and gives b a button 2.
+fn ship_draining() {
+  write_file("e1", draining_1)
+  write_file("e2", draining_2)
+  write_file("e3", draining_3)
+  expect_output(
+    "build e1 --first-edition --out v1",
+    "a.hlp: 4 topics, 1 button\nb.hlp: 4 topics, 1 button",
+  )
+  expect_output(
+    "build e2 --shipped v1 --new-model c --out v2",
+    "a.hlp: 5 topics, 1 button\nb.hlp: 5 topics, 2 buttons\nc.hlp: 5 topics, 1 button",
+  )
+}
+
+test "--discontinued doesn't excuse a kept file from the wrong edition" with scenarios {
+  with_tool(() => {
+    ship_draining()
+    expect_output(
+      "build e3 --shipped v1 --new-model c --out v3",
+      """
+        a.hlp: 5 topics, 1 button
+        c.hlp: 5 topics, 1 button
+        b.hlp: not built, since the manual no longer has this model
+        """,
+    )
+    expect run_command("check v2 v3 --discontinued b")
+      == CommandResult { exit_code: 1, stderr: "b: button 2 opened 'size', and is missing\n" }
+  })
+}
