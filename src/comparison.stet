@@ -26,6 +26,13 @@ pub fn compare(
 
   claim result.faults.is_empty() == (loses_nothing and skips_only_named and named_are_new)
 
+  // No option excuses a lost button, whether either file is built or kept.
+  claim if result.faults.is_empty() {
+    every model, was in shipped {
+      new.get(model) is some(now) and keeps_buttons(was.file, now.file)
+    }
+  }
+
   faults = shipped.keys().flat_map(model => {
     model_faults(shipped[model], new.get(model), discontinued.has(model))
   })
