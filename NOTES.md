@@ -25,6 +25,8 @@
     items exactly once, in order.
 11. A step has the same number and words by itself as it has in the whole topic.
 12. A manual never builds if it has a warning that no `@requires` line names.
+13. When `check` passes, every button in the shipped edition's files, built or kept, reaches its topic or
+    a declared replacement in the new edition's file for that model, built or kept.
 
 ## Other rules
 - Button numbers belong to each model, so one number may open different topics on different models.
@@ -38,10 +40,9 @@
   the same when a replacement, or the topic that a button moves to, lacks one of the old topic's warnings.
 - `check` doesn't put editions in order, so an older one can pass as the new one.
 - A shipped model that leaves the manual doesn't stop a build, which only points it out, that one time.
-- `check` says nothing of a kept file whose model the shipped edition doesn't have at all. With
-  `--discontinued`, it doesn't ask for a kept file.
-- If a model is still out, and the new edition has a different kept file for it, `check` says nothing so
-  long as that file has the model's buttons. If not, it asks for `--discontinued`.
+- `check` says nothing of a kept file whose model the shipped edition doesn't have at all.
+- A kept file in the new edition may differ from the shipped file. `check` looks only for lost buttons in
+  it, and lists none of its changes.
 - `--shipped` and `--out` can each be given only once, even with the same value.
 - `--out` is refused if anything has that name, even an empty folder. Its parent has to exist.
 - A topic whose `@for` names a model that its parent lacks is a mistake.

@@ -36,9 +36,10 @@ topic or its replacement has lost. After a model's other changes come the warnin
 whose own title or text is reworded. Rewrapping the source's lines isn't rewording. A changed value is, but
 only where it changes a model's words.
 
-`check` fails if a shipped button is lost, or if a shipped model has no new file and isn't named with
-`--discontinued ID`. It also fails unless `--new-model ID` names exactly the models that have a new file
-and no shipped or kept one. It says nothing more of a model that stays out, unless its kept file is lost.
+`check` fails if a shipped button is lost, or if a model leaves and isn't named with `--discontinued ID`.
+A model that leaves or stays out has to have a kept file, even with that option, and its buttons are
+checked as a new file's are. A single file given as the new edition has no kept files. `check` also fails
+unless `--new-model ID` names exactly the models that have a new file and no shipped or kept one.
 
 `values` lists the figures, so that they can be signed off. It refuses whatever `build --first-edition`
 would, and writes no file. The values are sorted, and each has a line for every model:
@@ -195,10 +196,11 @@ text are printed in order and just once; that wrapping loses no word; and that `
 steps out, and refuses a missing one. So is the wording of links and headings.
 
 **What's checked.** `check` compares the two editions that it was given, and exits with 0 only if it finds
-no fault. It finds one exactly when a shipped button is lost, a model is lost without `--discontinued`, or
-`--new-model` doesn't name exactly the new models. If each of a model's files is built against the one
-before, the newest passes the button check against all the earlier ones. That a kept file gets from one
-folder to the next, through editions that its model misses, is only tested.
+no fault. It finds one exactly when a shipped model has neither a built nor a kept file in the new edition,
+that file has lost a shipped button, a model leaves without `--discontinued`, or `--new-model` doesn't
+name exactly the new models. If each of a model's files is built against the one before, the newest passes
+the button check against all the earlier ones. That a kept file gets from one folder to the next, through
+editions that its model misses, is only tested.
 
 `check` believes the histories and replacements in the new file, however old they are. They're proved
 right only for files that `build` made, and the checksum doesn't stop a forgery.

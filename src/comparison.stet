@@ -2,6 +2,7 @@
 import ./edition { Edition, Stored }
 import ./help_file { ButtonNumber, HelpFile }
 import ./stability
+import ./storage
 
 // A fault fails the check. A change is just for a reviewer to look at.
 pub data Findings { faults: List<Text>, changes: List<Text> }
@@ -41,7 +42,8 @@ pub fn compare(
   for model, was in shipped {
     if is_built(model, new) {
       changes.append(changes_between(was.file, new[model].file).map(change => "{model}: {change}"))
-    } else if discontinued.has(model) and not stays_out(was, new.get(model)) {
+    } else if not was.is_kept
+        and model_faults(was, new.get(model), discontinued.has(model)).is_empty() {
       changes.push("{model}: the model is discontinued")
     }
   }
@@ -63,11 +65,6 @@ fn is_new(model: Str, shipped: Edition, new: Edition) -> Bool {
   is_built(model, new) and not shipped.has(model)
 }
 
-// The model had already left, and the new edition still remembers its buttons.
-fn stays_out(was: Stored, new: read Stored?) -> Bool {
-  was.is_kept and new is some(now) and now.is_kept and button_faults(was.file, now.file).is_empty()
-}
-
 // A file with nothing to compare it with goes unchecked, so the writers have to say that it's new.
 fn naming_faults(shipped: Edition, new: Edition, new_models: [Text]) -> List<Text> {
   unnamed = new.keys().filter(model => is_new(model, shipped, new) and not new_models.has(model))
@@ -82,12 +79,9 @@ fn naming_faults(shipped: Edition, new: Edition, new_models: [Text]) -> List<Tex
 }
 
 spec fn is_accounted_for(was: Stored, new: Stored?, is_discontinued: Bool) -> Bool {
-  now = new else return is_discontinued
-  if now.is_kept {
-    is_discontinued or (was.is_kept and keeps_buttons(was.file, now.file))
-  } else {
-    keeps_buttons(was.file, now.file)
-  }
+  new is some(now)
+    and keeps_buttons(was.file, now.file)
+    and (not now.is_kept or was.is_kept or is_discontinued)
 }
 
 spec fn keeps_buttons(was: HelpFile, now: HelpFile) -> Bool {
@@ -102,16 +96,19 @@ spec fn keeps_buttons(was: HelpFile, now: HelpFile) -> Bool {
 fn model_faults(was: Stored, new: read Stored?, is_discontinued: Bool) -> List<Text> {
   claim result.is_empty() == is_accounted_for(was, new, is_discontinued)
 
-  if new is some(now) and not now.is_kept { return button_faults(was.file, now.file) }
-  if is_discontinued or stays_out(was, new) { return [] }
   model = was.file.model
-  loss = if was.is_kept and new is not none {
-    "its kept file is replaced by one that loses buttons"
-  } else {
-    "there's no new file"
+  var faults = List<Text>()
+  is_leaving = not was.is_kept and (new is not some(now) or now.is_kept)
+  if is_leaving and not is_discontinued {
+    faults.push("{model}: there's no new file: if that's intended, pass --discontinued {model}")
   }
 
-  ["{model}: {loss}: if that's intended, pass --discontinued {model}"]
+  match new {
+    some(now) => faults.append(button_faults(was.file, now.file))
+    none => faults.push("{model}: its kept file, {storage.kept_file_name(model)}, is missing")
+  }
+
+  faults
 }
 
 fn button_faults(was: HelpFile, now: HelpFile) -> List<Text> {

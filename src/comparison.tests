@@ -36,14 +36,45 @@ test "declared replacements and other differences are only changes" {
   }
 }
 
-test "a model with no new file is a fault, unless it's discontinued" {
+fn only_kept(file: HelpFile) -> Edition {
+  var files = only(file)
+  files[file.model].is_kept = true
+  files
+}
+
+test "a model with no new file is a fault, unless it's discontinued and its file is kept" {
   solo = only(file_of(first, "solo"))
-  duo = only(file_of(first, "duo"))
-  expect compare(solo, duo, [], ["duo"]).faults
-    == ["solo: there's no new file: if that's intended, pass --discontinued solo"]
+  var duo = only(file_of(first, "duo"))
+  unnamed = "solo: there's no new file: if that's intended, pass --discontinued solo"
+  missing = "solo: its kept file, discontinued/solo.hlp, is missing"
+  expect compare(solo, duo, [], ["duo"]).faults == [unnamed, missing]
+  expect compare(solo, duo, ["solo"], ["duo"])
+    == Findings { faults: [missing], changes: ["duo: the model is new"] }
+
+  duo["solo"] = Stored { ..solo["solo"], is_kept: true }
+  expect compare(solo, duo, [], ["duo"])
+    == Findings { faults: [unnamed], changes: ["duo: the model is new"] }
   expect compare(solo, duo, ["solo"], ["duo"]) == Findings {
     faults: [],
     changes: ["solo: the model is discontinued", "duo: the model is new"],
+  }
+}
+
+test "a kept file's buttons are checked as a new file's are" {
+  was = file_of(first)
+  now = file_of(
+    each(
+      first,
+      "@topic a: A\n@topic b: B\n@button 1",
+      "@topic a: A\n@topic c: C\n@replaces b\n@button 2\n@button 1 replaces a",
+    )
+  )
+  faults = compare(only(was), only(now), [], []).faults
+  expect compare(only_kept(was), only_kept(now), [], []) == Findings { faults, changes: [] }
+  expect compare(only_kept(was), only_kept(now), ["solo"], []) == Findings { faults, changes: [] }
+  expect compare(only(was), only_kept(now), ["solo"], []) == Findings {
+    faults,
+    changes: if faults.is_empty() { ["solo: the model is discontinued"] } else { [] },
   }
 }
 

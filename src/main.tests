@@ -315,7 +315,10 @@ test "check compares two folders or two files" with scenarios {
     }
 
     expect run_command("check v1/solo.hlp v2/duo.hlp").exit_code == 1
-    expect run_command("check v1 v2/solo.hlp --discontinued duo").exit_code == 0
+    expect run_command("check v1 v2/solo.hlp --discontinued duo") == CommandResult {
+      exit_code: 1,
+      stderr: "duo: its kept file, discontinued/duo.hlp, is missing\n",
+    }
   })
 }
 
@@ -541,7 +544,7 @@ fn discontinue_solo() {
 
 fn contents_of(path: Str) -> List<u8> { read_file_bytes(path) else panic("it was just built") }
 
-test "check needs --discontinued when a model leaves, and again if its kept file is lost"
+test "check needs --discontinued when a model leaves, and always needs its kept file"
     with scenarios {
   with_tool(() => {
     discontinue_solo()
@@ -550,15 +553,25 @@ test "check needs --discontinued when a model leaves, and again if its kept file
     expect run_command("check v1/duo.hlp v3") == CommandResult { stdout: passed }
     expect run_command("check v1/duo.hlp v3 --new-model solo").exit_code == 1
 
-    scenarios.remove_file("v3/discontinued/solo.hlp")
-    for command in ["check v1 v2", "check v2 v3"] {
-      expect run_command(command) == CommandResult {
-        exit_code: 1,
-        stderr: "solo: there's no new file: if that's intended, pass --discontinued solo\n",
-      }
+    expect run_command("check v1 v2") == CommandResult {
+      exit_code: 1,
+      stderr: "solo: there's no new file: if that's intended, pass --discontinued solo\n",
+    }
 
-      expect run_command("{command} --discontinued solo")
-        == CommandResult { stdout: "solo: the model is discontinued\n{passed}" }
+    expect run_command("check v1 v2 --discontinued solo")
+      == CommandResult { stdout: "solo: the model is discontinued\n{passed}" }
+
+    scenarios.remove_file("v3/discontinued/solo.hlp")
+    for arguments in [
+      "v2 v3",
+      "v2 v3 --discontinued solo",
+      "v1 v3 --discontinued solo",
+      "v2 v2/duo.hlp",
+    ] {
+      expect run_command("check {arguments}") == CommandResult {
+        exit_code: 1,
+        stderr: "solo: its kept file, discontinued/solo.hlp, is missing\n",
+      }
     }
   })
 }
@@ -568,10 +581,8 @@ test "a file without the model's buttons doesn't pass for its kept file" with sc
     discontinue_solo()
     expect run_command("build header topics --shipped v2 --out v3").exit_code == 0
     write_file("v3/discontinued/solo.hlp", help_file.encode(samples.file_of("@topic care: Care")))
-    expect run_command("check v2 v3") == CommandResult {
-      exit_code: 1,
-      stderr: "solo: its kept file is replaced by one that loses buttons: if that's intended, pass --discontinued solo\n",
-    }
+    expect run_command("check v2 v3")
+      == CommandResult { exit_code: 1, stderr: "solo: button 10 opened 'care', and is missing\n" }
   })
 }
 

@@ -101,6 +101,7 @@ const extension = ".hlp"
 const kept_folder = "discontinued"
 
 pub fn file_name(model: Str) -> Text { "{model}{extension}" }
+pub fn kept_file_name(model: Str) -> Text { "{kept_folder}/{file_name(model)}" }
 
 // A dot marks a copy's metadata, such as the ._solo.hlp that macOS leaves.
 fn is_help_file_name(name: Str) -> Bool {
@@ -122,7 +123,7 @@ pub fn save_edition(folder: Path, files: [HelpFile], kept: KeptFiles) {
     }
 
     for model, contents in kept {
-      writer.add_file("{kept_folder}/{file_name(model)}", fill: add => add(contents))
+      writer.add_file(kept_file_name(model), fill: add => add(contents))
     }
   }) catch e {
     fail Unusable { message: "can't create {folder}: {e.text()}" }
