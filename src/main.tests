@@ -1068,3 +1068,23 @@ test "--discontinued doesn't excuse a kept file from the wrong edition" with sce
       == CommandResult { exit_code: 1, stderr: "b: button 2 opened 'size', and is missing\n" }
   })
 }
+
+test "check lists the warnings that a new model or topic lacks, and another model has"
+    with scenarios {
+  with_tool(() => {
+    ship_draining()
+    expect_output(
+      "check v1 v2 --new-model c",
+      """
+        a: the topic 'flush' is new
+        b: the topic 'flush' is new
+        b: the topic 'flush' lacks the warning 'hot', which another model has
+        b: button 2 is new, and opens 'size'
+        c: the model is new
+        c: the topic 'drain' lacks the warning 'hot', which another model has
+        c: the topic 'flush' lacks the warning 'hot', which another model has
+        Every shipped button reaches its topic or a declared replacement.
+        """,
+    )
+  })
+}
