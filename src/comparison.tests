@@ -188,3 +188,62 @@ test "a topic isn't reworded along with its warning, its parent or what it links
     "solo: the topic 'b' is reworded",
   ]
 }
+
+// A plain model of which warnings each machine's topics have, in two editions.
+type Machine = solo | duo | pro
+type Subject = drain | flush
+type Hazard = hot | live
+type Contents = Map<Subject, List<Hazard>>
+type Held { contents: Contents, is_kept: Bool }
+type History { shipped: Held?, now: Held }
+
+fn Held.stored(self, machine: Machine) -> Stored {
+  var text = "@warning live: L\nLive.\n@warning hot: H\nHot.\n"
+  for subject, hazards in @contents {
+    text.add("@procedure {subject.name}: P\n")
+    for hazard in hazards { text.add("@requires {hazard.name}\n") }
+  }
+
+  Stored { file: file_of(text, machine.name), contents: [], is_kept: @is_kept }
+}
+
+fn expected_lacks(subject: Subject, machine: Machine, histories: [History]) -> List<Text> {
+  own = histories[Int(machine)].now.contents.get(subject) else return []
+  others = Machine.all.filter(other => other != machine).map(other => histories[Int(other)].now)
+  lacked = Hazard.all.filter(hazard => {
+    not own.has(hazard) and others.any(other => {
+      not other.is_kept and other.contents.get(subject) is some(theirs) and theirs.has(hazard)
+    })
+  })
+
+  topic = "{machine.name}: the topic '{subject.name}'"
+  lacked.map(hazard => "{topic} lacks the warning '{hazard.name}', which another model has")
+}
+
+test "each new model or topic is followed by just the warnings that only other built files give it" (
+  histories: [History; 3],
+) {
+  var shipped = Edition(), new = Edition(), new_models = List<Text>()
+  var about_topics = List<Text>(), about_models = List<Text>()
+  for machine in Machine.all {
+    history = histories[Int(machine)]
+    new[machine.name] = history.now.stored(machine)
+    if history.shipped is some(was) { shipped[machine.name] = was.stored(machine) }
+    if history.now.is_kept { continue }
+    if history.shipped is some(was) {
+      for subject in history.now.contents.keys().filter(each => not was.contents.has(each)) {
+        about_topics.push("{machine.name}: the topic '{subject.name}' is new")
+        about_topics.append(expected_lacks(subject, machine, histories))
+      }
+    } else {
+      new_models.push(machine.name)
+      about_models.push("{machine.name}: the model is new")
+      about_models.append(Subject.all.flat_map(each => expected_lacks(each, machine, histories)))
+    }
+  }
+
+  found = compare(shipped, new, ["solo", "duo", "pro"], new_models)
+  expect found.faults == []
+  expect found.changes.filter(change => change.ends_with("is new") or change.contains("lacks"))
+    == about_topics + about_models
+}
