@@ -38,6 +38,8 @@
   line has to name both. Two topics can't replace the same one for the same model.
 - A new edition may stop requiring a warning. `check` lists that as a change, and doesn't fail. It does
   the same when a replacement, or the topic that a button moves to, lacks one of the old topic's warnings.
+- `check` lists the warnings that a new model lacks only once it's named with `--new-model`. For a model
+  that returns, the new topics are those that its kept file doesn't have.
 - `check` doesn't put editions in order, so an older one can pass as the new one.
 - A shipped model that leaves the manual doesn't stop a build, which only points it out, that one time.
 - `check` says nothing of a kept file whose model the shipped edition doesn't have at all.
@@ -65,7 +67,7 @@
 - A use of a value begins at the first `{{`, so `{{{id}}}` is a mistake. In text, write `\{{{id}}}`.
 - A `@value` line may name a group that comes later in the header. Its condition may cover no model.
 - A `@model` after a `@group` or a `@value` is reported at the `@model` line.
-- `values` sorts ids by their characters' codes, so `m10` comes before `m2`.
+- `values` and `check` sort ids by their characters' codes, so `m10` comes before `m2`.
 - A link with a new target or label is rewording, and so is a paragraph that becomes a step or an item.
   Changing only `@topic` to `@procedure`, or an index term, isn't.
 - Index terms that differ only in case share an entry. Sorting and searching ignore case and accents.

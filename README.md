@@ -36,6 +36,14 @@ topic or its replacement has lost. After a model's other changes come the warnin
 whose own title or text is reworded. Rewrapping the source's lines isn't rewording. A changed value is, but
 only where it changes a model's words.
 
+Straight after the line for a new model, or for a topic that's new to a model, `check` lists each warning
+that those topics lack there, but have in another model's built file in the new edition:
+
+    c: the topic 'drain' lacks the warning 'hot', which another model has
+
+They're sorted by topic id and then warning id. The difference may be meant, so `check` doesn't fail.
+**Other topics aren't compared across models, and nor is a first edition.** Kept files don't count.
+
 `check` fails if a shipped button is lost, or if a model leaves and isn't named with `--discontinued ID`.
 A model that leaves or stays out has to have a kept file, even with that option, and its buttons are
 checked as a new file's are. A single file given as the new edition has no kept files. `check` also fails

@@ -38,23 +38,40 @@ pub fn compare(
     model_faults(shipped[model], new.get(model), discontinued.has(model))
   })
 
+  Findings {
+    faults: faults + naming_faults(shipped, new, new_models),
+    changes: edition_changes(shipped, new, discontinued, new_models),
+  }
+}
+
+fn edition_changes(
+  shipped: Edition,
+  new: Edition,
+  discontinued: [Text],
+  new_models: [Text],
+) -> List<Text> {
+  on_any_model = built_warnings(new)
   var changes = List<Text>()
   for model, was in shipped {
     if is_built(model, new) {
-      changes.append(changes_between(was.file, new[model].file).map(change => "{model}: {change}"))
+      own = changes_between(was.file, new[model].file, on_any_model)
+      changes.append(own.map(change => "{model}: {change}"))
     } else if not was.is_kept
         and model_faults(was, new.get(model), discontinued.has(model)).is_empty() {
       changes.push("{model}: the model is discontinued")
     }
   }
 
-  for model, _ in new {
+  for model, now in new {
     if is_new(model, shipped, new) and new_models.has(model) {
       changes.push("{model}: the model is new")
+      ids = now.file.topics.keys().sorted()
+      own = ids.flat_map(id => lacking_warnings(id, now.file, on_any_model))
+      changes.append(own.map(change => "{model}: {change}"))
     }
   }
 
-  Findings { faults: faults + naming_faults(shipped, new, new_models), changes }
+  changes
 }
 
 fn is_built(model: Str, files: Edition) -> Bool {
@@ -125,14 +142,16 @@ fn button_fault(number: ButtonNumber, topic: Str, now: HelpFile) -> Text? {
   "button {number} opened '{topic}', and now opens '{button.topic}', which isn't its declared replacement"
 }
 
-fn changes_between(was: HelpFile, now: HelpFile) -> List<Text> {
+fn changes_between(was: HelpFile, now: HelpFile, on_any_model: WarningsByTopic) -> List<Text> {
   var changes = lost_warnings(was, now)
   for id, _ in was.topics {
     if not now.topics.has(id) { changes.push("the topic '{id}' is removed") }
   }
 
   for id, _ in now.topics {
-    if not was.topics.has(id) { changes.push("the topic '{id}' is new") }
+    if was.topics.has(id) { continue }
+    changes.push("the topic '{id}' is new")
+    changes.append(lacking_warnings(id, now, on_any_model))
   }
 
   for number, button in now.buttons {
@@ -146,6 +165,25 @@ fn changes_between(was: HelpFile, now: HelpFile) -> List<Text> {
   }
 
   changes + rewordings(was, now)
+}
+
+type WarningsByTopic = Map<Text, Set<Text>>
+
+// Gathers each topic's warnings from all the files that the edition built.
+fn built_warnings(files: Edition) -> WarningsByTopic {
+  var warnings = WarningsByTopic()
+  for _, stored in files {
+    if stored.is_kept { continue }
+    for id, page in stored.file.topics { warnings.get_or_insert(id, Set()).extend(page.warnings) }
+  }
+
+  warnings
+}
+
+// A topic that's new to a model has no shipped page, so it's compared with the other models'.
+fn lacking_warnings(id: Str, built: HelpFile, on_any_model: WarningsByTopic) -> List<Text> {
+  lacking = on_any_model[id].difference(Set.of(built.topics[id].warnings)).keys().sorted()
+  lacking.map(warning => "the topic '{id}' lacks the warning '{warning}', which another model has")
 }
 
 // A page has only the ids of its warnings, parent and linked topics, so their wording doesn't

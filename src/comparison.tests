@@ -189,6 +189,23 @@ test "a topic isn't reworded along with its warning, its parent or what it links
   ]
 }
 
+test "a new model's lacking warnings are sorted by topic and then warning, if it's named as new" {
+  text = "@topic t2: T\n%@topic t10: T\n%@warning y: Y\nWait.\n@warning x: X\nWait.".replace(
+    "%",
+    "@if solo\n@requires y x\n@end\n",
+  )
+  shipped = edition_of([file_of(text, "solo"), file_of(text, "duo")])
+  new = edition_of(["solo", "duo", "pro"].map(model => file_of(text, model)))
+  expect compare(shipped, new, [], []).changes == []
+  expect compare(shipped, new, [], ["pro"]).changes == [
+    "pro: the model is new",
+    "pro: the topic 't10' lacks the warning 'x', which another model has",
+    "pro: the topic 't10' lacks the warning 'y', which another model has",
+    "pro: the topic 't2' lacks the warning 'x', which another model has",
+    "pro: the topic 't2' lacks the warning 'y', which another model has",
+  ]
+}
+
 // A plain model of which warnings each machine's topics have, in two editions.
 type Machine = solo | duo | pro
 type Subject = drain | flush

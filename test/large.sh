@@ -1,14 +1,17 @@
 #!/bin/sh
 # Builds and checks editions of a manual far larger than a real one: 20,000 procedures for 10
 # models. In the second, half of them are gone, and one topic replaces them all. Then all the models
-# leave the manual, and come back.
+# leave the manual, and come back. Last, a new model gets the procedures without their warnings.
 set -eu
 
 write_manual() {
   awk -v edition="$1" 'BEGIN {
     print "@manual Large\n@edition " edition
     for (m = 0; m < 10; m++) print "@model m" m ": Model " m
-    for (w = 0; w < 100; w++) print "@warning w" w ": Warning " w "\nKeep clear of part " w "."
+    for (w = 0; w < 100; w++) {
+      if (edition == 2 && w % 2) continue
+      print "@warning w" w ": Warning " w "\nKeep clear of part " w "."
+    }
     print "@topic top: Top"
     for (t = 0; t < 20000; t++) if (edition == 2 && t % 2) print "@replaces t" t
     for (t = 0; t < 20000; t++) {
@@ -48,3 +51,8 @@ grep -qx 'm0.hlp: 8,001 topics, 18,000 buttons' built
 "$PROGRAM" check v3 v4 --discontinued other > changes
 test "$(grep -c '^m1: the warning .* is reworded$' changes)" -eq 50
 test "$(grep -c '^m1: the topic .* is reworded$' changes)" -eq 10000
+
+awk '/^@requires/ { $0 = "@if not m10\n" $0 "\n@end" } 1; /^@model m9/ { print "@model m10: M" }' one > five
+"$PROGRAM" build five --shipped v1 --new-model m10 --out v5 > built
+"$PROGRAM" check v1 v5 --new-model m10 > changes
+test "$(grep -c '^m10: the topic .* which another model has$' changes)" -eq 20000
