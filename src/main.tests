@@ -1088,3 +1088,15 @@ test "check lists the warnings that a new model or topic lacks, and another mode
     )
   })
 }
+
+test "--shipped doesn't take a single file" with scenarios {
+  with_tool(() => {
+    ship_draining()
+    expect run_command("build e3 --shipped v2/a.hlp --new-model c --out v4") == CommandResult {
+      exit_code: 2,
+      stderr: "helpc: v2/a.hlp: it isn't a folder: --shipped needs the edition's folder\n",
+    }
+
+    expect read_file_bytes("v4/a.hlp") is none
+  })
+}
