@@ -60,6 +60,13 @@ claim before edition.compile(source, shipped) {
       })
 }
 
+// Only a folder has an edition's other models and its kept files, so nothing else is built against.
+claim before edition.compile(_, _) {
+  if last cli.read<Command> returned :build(_, options) and options.shipped is some(folder) {
+    any io.stat(path) returned some(found) { path == folder.path() and found.kind is :folder }
+  }
+}
+
 // The editions that are compared are the ones on the command line, in that order.
 claim before comparison.compare(shipped, new, discontinued, new_models) {
   last cli.read<Command> returned :check(shipped_file, new_file, options)
