@@ -23,8 +23,9 @@ disappear, displays a help file, and checks a new edition against a shipped one.
 
 `build` reads its source files in order, as one manual, and creates a new folder with a `MODEL.hlp`
 for each model. If any model has a mistake, it lists the mistakes and writes nothing. Without `--out`
-it only checks. **Keep the folder that you ship,** and give it to the next build as `--shipped`. If
-that folder has no file for a model, name the model with `--new-model ID`.
+it only checks. **Keep the folder that you ship,** and give it to the next build as `--shipped`, which
+takes only a folder or a link to one. If that folder has no file for a model, name the model with
+`--new-model ID`.
 
 While a model is out of the manual, each new folder keeps its last shipped file, unchanged, as
 `discontinued/MODEL.hlp`. If the model returns, it's built and checked against that file, and isn't new.
@@ -164,9 +165,9 @@ command succeeds. That it does succeed on correct input is only tested.
 
 **What's built.** Nothing is written unless a `@requires` line names each warning and every model
 compiled, and then each model has one file. It's compiled against that model's file in the edition that
-was read from `--shipped`. Only `--first-edition` or `--new-model` lets a model go without a shipped file.
-The files to keep are exactly those that were read for models which the manual lacks, unchanged. In each
-new file, before it's saved:
+was read from `--shipped`, which was seen to be a folder. Only `--first-edition` or `--new-model` lets a
+model go without a shipped file. The files to keep are exactly those that were read for models which the
+manual lacks, unchanged. In each new file, before it's saved:
 
 - Every shipped button opens the same topic, or a replacement that the manual declares for that model.
   Each `@button` line for the model opens the topic that it's in. There are no other buttons.

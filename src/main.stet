@@ -175,6 +175,7 @@ fn build(sources: Sources, options: Build) {
   source = read_manual(sources)
   var shipped = edition.Edition()
   if options.shipped is some(folder) {
+    storage.check_shipped_folder(folder.path())
     shipped = storage.read_edition(folder.path())
     edition.check_baseline(source, shipped, options.new_models)
   }

@@ -156,18 +156,20 @@ test "no command accepts a file whose parents form a cycle" with scenarios {
   var file = samples.file_of("@topic aa: A\n@button 1\n@topic bb: B\n@topic cc: C\n@under bb")
   file.topics["bb"].parent = "cc"
   with_tool(() => {
-    write_file("f", help_file.encode(file))
+    write_file("v1/solo.hlp", help_file.encode(file))
     for command in [
-      "contents f",
-      "show f aa",
-      "press f 1",
-      "index f",
-      "buttons f",
-      "check f f",
-      "build header --shipped f",
+      "contents %",
+      "show % aa",
+      "press % 1",
+      "index %",
+      "buttons %",
+      "check % %",
+      "build header --shipped v1",
     ] {
-      expect run_command(command)
-        == CommandResult { exit_code: 2, stderr: "helpc: f: its contents are malformed\n" }
+      expect run_command(command.replace("%", "v1/solo.hlp")) == CommandResult {
+        exit_code: 2,
+        stderr: "helpc: v1/solo.hlp: its contents are malformed\n",
+      }
     }
   })
 }
@@ -243,8 +245,10 @@ test "build has to be told what was shipped" with scenarios {
       expect result.exit_code == 2 and result.stderr.contains("either --shipped or --first-edition")
     }
 
-    expect run_command("build header topics --shipped v0")
-      == CommandResult { exit_code: 2, stderr: "helpc: v0: no such file or folder\n" }
+    expect run_command("build header topics --shipped v0") == CommandResult {
+      exit_code: 2,
+      stderr: "helpc: v0: no such file or folder: --shipped needs the edition's folder\n",
+    }
   })
 }
 
@@ -633,7 +637,7 @@ test "a kept file has the same bytes, even if this program would encode it anoth
 
   with_tool(() => {
     discontinue_solo()
-    write_file("other", other)
+    write_file("other/solo.hlp", other)
     expect run_command("build header --shipped other --new-model duo --out v3").exit_code == 0
     expect contents_of("v3/discontinued/solo.hlp") == other
   })
@@ -643,11 +647,11 @@ test "a forged file isn't kept where it wouldn't be read again" with scenarios {
   var file = samples.file_of("")
   file.model = each("../duo", "a/b", ".a", "")
   with_tool(() => {
-    write_file("forged", help_file.encode(file))
+    write_file("forged/a.hlp", help_file.encode(file))
     expect run_command("build header --shipped forged --new-model solo --new-model duo --out v1")
       == CommandResult {
         exit_code: 2,
-        stderr: "helpc: can't create v1: the model '{file.model}' can't name a file\n",
+        stderr: "helpc: forged/a.hlp: it's the help file of '{file.model}'\n",
       }
   })
 }

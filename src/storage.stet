@@ -78,6 +78,14 @@ pub fn read_edition(path: Path) -> Edition {
   files
 }
 
+// A build against a single file would lose the rest of its edition, including the kept files.
+pub fn check_shipped_folder(path: Path) {
+  found = io.stat(path) catch e { fail Unusable { message: "{e.unquoted()}" } }
+  if found?.kind is some(:folder) { return }
+  reason = if found is none { "no such file or folder" } else { "it isn't a folder" }
+  fail Unusable { message: "{path}: {reason}: --shipped needs the edition's folder" }
+}
+
 // Returns none if the path isn't a folder.
 fn list_help_files(path: Path) -> List<Text>? {
   names = io.list_names(path) catch e {
@@ -111,11 +119,6 @@ fn is_help_file_name(name: Str) -> Bool {
 // The folder appears whole or not at all. It has to be new, since one that's already there may be
 // the only record of what was shipped.
 pub fn save_edition(folder: Path, files: [HelpFile], kept: KeptFiles) {
-  // A file that was read by itself can have any text for its model.
-  if kept.keys().first_where(model => not is_help_file_name(file_name(model))) is some(model) {
-    fail Unusable { message: "can't create {folder}: the model '{model}' can't name a file" }
-  }
-
   options = system.TreeOptions { max_total_bytes: Size.largest(), mode: 0o666 }
   file_trees.save_tree_with(folder, options, (edit writer) => {
     for file in files {

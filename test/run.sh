@@ -47,6 +47,19 @@ test ! -e v3/discontinued
 ln -s gone v3/discontinued
 expect_exit 2 "$PROGRAM" build both --shipped v3
 
+# --shipped takes a folder or a link to one, and nothing else.
+ln -s v2/b.hlp to-file
+ln -s gone dangling
+mkfifo pipe
+for shipped in v2/b.hlp v2/discontinued/a.hlp v2/b.hlp/ plain to-file dangling gone pipe /dev/null; do
+  expect_exit 2 "$PROGRAM" build other --shipped "$shipped" --out v4
+  expect_text err "needs the edition's folder"
+  test ! -e v4
+done
+ln -s v2 to-folder
+expect_exit 0 "$PROGRAM" build other --shipped to-folder --out v4
+cmp v1/a.hlp v4/discontinued/a.hlp
+
 expect_exit 2 "$PROGRAM" build --first-edition missing
 expect_text err 'no such file or folder'
 
