@@ -1104,3 +1104,15 @@ test "--shipped doesn't take a single file" with scenarios {
     expect read_file_bytes("v4/a.hlp") is none
   })
 }
+
+test "Masse and Maße are two entries, and a search finds both" with scenarios {
+  with_tool(() => {
+    ship_draining()
+    for word in ["masse", "maße", "MAẞE"] {
+      expect_output(
+        "index v2/a.hlp {word}",
+        "Masse\n  Gewicht [weight]\n  Daten [data]\nMaße\n  Abmessungen [size]\n  Daten [data]",
+      )
+    }
+  })
+}
