@@ -70,7 +70,9 @@
 - `values` and `check` sort ids by their characters' codes, so `m10` comes before `m2`.
 - A link with a new target or label is rewording, and so is a paragraph that becomes a step or an item.
   Changing only `@topic` to `@procedure`, or an index term, isn't.
-- Index terms that differ only in case share an entry. Sorting and searching ignore case and accents.
+- Index terms that differ only in case share an entry. `ß` and `ẞ` go together, but never with `ss` or `SS`.
+- Sorting and searching the index ignore case and accents, and treat `ß` as `ss`. Entries that sort alike
+  keep the order in which the manual first gives them for that model.
 - Text is wrapped at spaces to 80 columns. Control characters and marks of text direction are
   displayed as U+FFFD.
 - A topic with no steps has no step 1, even if it has text. When a step is missing, not even the warnings

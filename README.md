@@ -178,8 +178,8 @@ manual lacks, unchanged. In each new file, before it's saved:
   text and steps that were written for that model, in order.
 - Each topic lists exactly the warnings that it requires. The file has those and no others, each with
   just that model's text, and with at least one paragraph or item.
-- The index lists a topic under a term exactly when an `@index` line for the model says so. Case is ignored,
-  and `ß` counts as `ss`, so even `Masse` and `Maße` are one term.
+- The index lists a topic under a term exactly when an `@index` line for the model says so. Which
+  spellings count as one term is only tested: `Masse` and `MASSE` do, and `Maße` is another.
 - Each value in a title, text, label or index term is replaced by that model's text, and none is missing.
 - No link, index entry, button or parent refers to a topic that the file doesn't have, and the parents
   form no cycle.

@@ -49,13 +49,19 @@ fn add_terms(edit entries: EntriesByKey, id: Str, topic: Topic, values: Values, 
 
     if not line.models.has(model) { continue }
     term = line.value.fill(values, model)
-    edit entry = entries.get_or_insert(unicode.name_key(term), IndexEntry { term, topics: [] })
+    edit entry = entries.get_or_insert(term_key(term), IndexEntry { term, topics: [] })
     if entry.topics.last() != id { entry.topics.push(id) }
   }
 }
 
+// Unicode folds ß and ẞ to ss, but Maße and Masse are different words. So they're first swapped for
+// a control character, which no term can hold.
+fn term_key(term: Str) -> Text {
+  unicode.name_key(term.replace("ß", "\u{0}").replace("ẞ", "\u{0}"))
+}
+
 spec fn are_keyed(entries: EntriesByKey) -> Bool {
-  every key, entry in entries { key == unicode.name_key(entry.term) }
+  every key, entry in entries { key == term_key(entry.term) }
 }
 
 spec fn are_declared(entries: EntriesByKey, source: Manual, model: Str) -> Bool {
@@ -85,13 +91,13 @@ spec fn lists_terms(
 // The index lists a topic under a term just when an @index line for the model says so.
 pub spec fn is_index_of(entries: [IndexEntry], source: Manual, model: Str) -> Bool {
   (every entry in entries {
-    every id in entry.topics { is_declared(unicode.name_key(entry.term), id, source, model) }
+    every id in entry.topics { is_declared(term_key(entry.term), id, source, model) }
   })
     and every id, topic in source.topics {
       every line in topic.index_terms {
         if topic.models.has(model) and line.models.has(model) {
           any entry in entries {
-            unicode.name_key(entry.term) == key_of(line.value, source.values, model)
+            term_key(entry.term) == key_of(line.value, source.values, model)
               and entry.topics.has(id)
           }
         }
@@ -112,7 +118,7 @@ spec fn has_term(lines: [Conditional<Phrase>], key: Str, values: Values, model: 
 }
 
 spec fn key_of(term: Phrase, values: Values, model: Str) -> Text {
-  unicode.name_key(term.fill(values, model))
+  term_key(term.fill(values, model))
 }
 
 // Returns the entries whose terms contain the text, whatever their case and accents.
