@@ -1,11 +1,5 @@
 # Notes
 
-## Open questions
-- **Should `--step` show a procedure's warnings?** Its ticket goes straight from the heading to the step,
-  which would break rule 3: a technician can begin at any step, and the program can't know what they've
-  read. So every step is shown below all of its procedure's warnings, though they take room on a small
-  screen. A topic with no warnings is displayed just as the ticket says.
-
 ## Rules that must always hold
 1. If each edition is built against the one before, a help button that has ever shipped still opens its
    topic, or a replacement that we declared, even after its model has missed editions.
