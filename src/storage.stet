@@ -80,10 +80,11 @@ pub fn read_edition(path: Path) -> Edition {
 
 // A build against a single file would lose the rest of its edition, including the kept files.
 pub fn check_shipped_folder(path: Path) {
-  found = io.stat(path) catch e { fail Unusable { message: "{e.unquoted()}" } }
+  advice = "--shipped needs the edition's folder"
+  found = io.stat(path) catch e { fail Unusable { message: "{e.unquoted()}: {advice}" } }
   if found?.kind is some(:folder) { return }
   reason = if found is none { "no such file or folder" } else { "it isn't a folder" }
-  fail Unusable { message: "{path}: {reason}: --shipped needs the edition's folder" }
+  fail Unusable { message: "{path}: {reason}: {advice}" }
 }
 
 // Returns none if the path isn't a folder.

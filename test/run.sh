@@ -50,8 +50,9 @@ expect_exit 2 "$PROGRAM" build both --shipped v3
 # --shipped takes a folder or a link to one, and nothing else.
 ln -s v2/b.hlp to-file
 ln -s gone dangling
+ln -s loop loop
 mkfifo pipe
-for shipped in v2/b.hlp v2/discontinued/a.hlp v2/b.hlp/ plain to-file dangling gone pipe /dev/null; do
+for shipped in v2/b.hlp v2/discontinued/a.hlp v2/b.hlp/ plain to-file dangling loop gone pipe /dev/null; do
   expect_exit 2 "$PROGRAM" build other --shipped "$shipped" --out v4
   expect_text err "needs the edition's folder"
   test ! -e v4
