@@ -48,7 +48,8 @@ They're sorted by topic id and then warning id. The difference may be meant, so 
 `check` fails if a shipped button is lost, or if a model leaves and isn't named with `--discontinued ID`.
 A model that leaves or stays out has to have a kept file, even with that option, and its buttons are
 checked as a new file's are. A single file given as the new edition has no kept files. `check` also fails
-unless `--new-model ID` names exactly the models that have a new file and no shipped or kept one.
+unless `--new-model ID` names exactly the models that have a new file and no shipped or kept one. It says
+nothing more of a model that stays out, so long as its kept file has its buttons.
 
 `values` lists the figures, so that they can be signed off. It refuses whatever `build --first-edition`
 would, and writes no file. The values are sorted, and each has a line for every model:
@@ -221,6 +222,8 @@ right only for files that `build` made, and the checksum doesn't stop a forgery.
   nested `@if` and `@else`, and two warnings with links and conditional text.
 - That a file is, byte for byte, what typing its values and listing its groups would give. Generated
   manuals are compared with the same ones typed out for each model.
+- Which warnings `check` says that a new model or topic lacks. Generated pairs of editions are compared
+  with a plain model of the rule.
 - That no unusual line break or unseen character hides a directive, or passes for a warning's text.
 - That a misplaced `@requires` is refused.
 - The order of warnings and of the index, how step numbers and `Step 2 of 3.` are written, the changes
