@@ -377,6 +377,23 @@ fn Release.lost_warnings(self, earlier: Release, machine: Machine) -> List<Text>
   lost
 }
 
+// Returns what check should say about the warnings that only other machines have in a new topic.
+fn Draft.lacking_warnings(self, earlier: Draft, machine: Machine) -> List<Text> {
+  var lacking = List<Text>()
+  for subject in Subject.all.filter(
+    each => @has(each, machine) and not earlier.has(each, machine)
+  ) {
+    topic = "{machine.name}: the topic '{subject.name}'"
+    for hazard in Hazard.all {
+      warned = Machine.all.filter(each => @says(subject, :warning(hazard), each))
+      if warned.is_empty() or warned.has(machine) { continue }
+      lacking.push("{topic} lacks the warning '{hazard.name}', which another model has")
+    }
+  }
+
+  lacking
+}
+
 // The topics differ only in their links.
 fn Draft.links(self, subject: Subject, machine: Machine) -> List<Part> {
   @parts_on(machine)
@@ -415,7 +432,9 @@ fn Draft.rewordings(self, earlier: Draft, machine: Machine) -> List<Text> {
 fn expect_check(earlier: Release, new: Release) {
   findings = comparison.compare(earlier.files, new.files, [], [])
   expected = Machine.all.flat_map(machine => {
-    new.lost_warnings(earlier, machine) + new.draft.rewordings(earlier.draft, machine)
+    new.lost_warnings(earlier, machine)
+      + new.draft.lacking_warnings(earlier.draft, machine)
+      + new.draft.rewordings(earlier.draft, machine)
   })
 
   expect findings.faults == []
@@ -521,6 +540,14 @@ test "each way of limiting or deleting a warning's only use matches the model" {
     [:set_spare(:hot, false), :add(:c, [:in_if(each(Scope.all))], :warning(:hot))],
     [:set_scope(:c, each(Scope.all))],
     [:clear(:c)],
+  ])
+}
+
+test "a topic that returns to some machines without another's warning matches the model" {
+  expect_editions([
+    [:add(:c, [:in_if(:only_solo)], :warning(:live))],
+    [:add(:c, [], :term), :move(:c, none, :only_solo)],
+    [:move(:b, none, none), :move(:c, none, none)],
   ])
 }
 
