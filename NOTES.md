@@ -64,9 +64,13 @@
 - `values` and `check` sort ids by their characters' codes, so `m10` comes before `m2`.
 - A link with a new target or label is rewording, and so is a paragraph that becomes a step or an item.
   Changing only `@topic` to `@procedure`, or an index term, isn't.
-- Index terms that differ only in case share an entry. `ß` and `ẞ` go together, but never with `ss` or `SS`.
-- Sorting and searching the index ignore case and accents, and treat `ß` as `ss`. Entries that sort alike
-  keep the order in which the manual first gives them for that model.
+- Index terms that differ only in case share an entry, by Unicode's default rules. Those pair `i` with `I`,
+  so Turkish `İptal` and `iptal` are two entries, as are `Isı` and `ısı`. `ß` and `ẞ` go together, but never
+  with `ss` or `SS`.
+- Sorting and searching the index ignore case and accents, and treat `ß` as `ss`. But a search misses a kana,
+  Hangul or Devanagari letter that's encoded the other way, as one character or as its parts, and case counts
+  in a few scripts, such as Coptic and Cherokee. Entries that sort alike keep the order in which the manual
+  first gives them for that model.
 - Text is wrapped at spaces to 80 columns. Control characters and marks of text direction are
   displayed as U+FFFD.
 - A topic with no steps has no step 1, even if it has text. When a step is missing, not even the warnings
