@@ -2,7 +2,8 @@
 
 ## Rules that must always hold
 1. If each edition is built against the one before, a help button that has ever shipped still opens its
-   topic, or a replacement that we declared, even after its model has missed editions.
+   topic, or a replacement that we declared, even after its model has missed editions. So a shipped
+   number can be moved, but never retired.
 2. No link, index entry or button leads to a topic that the machine's file doesn't have.
 3. Nobody is shown a procedure without first being shown the warnings that it requires. That goes
    for any one step of it too.
@@ -11,39 +12,19 @@
    that refers to what it doesn't have, or whose parents form a cycle.
 6. A build writes the whole edition, with its kept files, or nothing. It never changes a help file
    that's already there.
-7. `check` never passes a model's new file unchecked, unless the model was named as new.
-8. A machine never shows another model's value, or a gap or placeholder where its own should be.
-9. Each model's file is, byte for byte, what it would be with its values typed in and each group's
-   models listed by hand.
-10. Going through a topic with `--step`, from 1 to the last, shows each of its own paragraphs, steps and
-    items exactly once, in order.
-11. A step has the same number and words by itself as it has in the whole topic.
-12. A manual never builds if it has a warning that no `@requires` line names.
-13. When `check` passes, every button in the shipped edition's files, built or kept, reaches its topic or
-    a declared replacement in the new edition's file for that model, built or kept.
+7. When `check` passes, every button in the shipped edition's files, built or kept, reaches its topic or
+   a declared replacement in the new edition's file for that model, built or kept. No newly built file
+   has gone unchecked, unless its model was named as new.
+8. Each model's file is, byte for byte, what it would be with its values typed in and each group's
+   models listed by hand. So a machine never shows another model's value, or a gap or placeholder where
+   its own should be.
+9. Going through a topic with `--step`, from 1 to the last, shows each of its own paragraphs, steps and
+   items exactly once, in order, with the same numbers and words as in the whole topic.
+10. A manual never builds if it has a warning that no `@requires` line names.
 
 ## Other rules
-- Button numbers belong to each model, so one number may open different topics on different models.
-  A model can't have two `@button` lines for one number.
-- A shipped number can never be retired. It can only be moved.
-- A button that has moved stays moved, even if its old topic comes back, until a
-  `@button N replaces ID` line moves it again.
-- `@replaces` isn't followed in chains. If a replacement is itself replaced before it ships, the new
-  line has to name both. Two topics can't replace the same one for the same model.
-- A new edition may stop requiring a warning. `check` lists that as a change, and doesn't fail. It does
-  the same when a replacement, or the topic that a button moves to, lacks one of the old topic's warnings.
-- `check` lists the warnings that a new model lacks only once it's named with `--new-model`. For a model
-  that returns, the new topics are those that its kept file doesn't have.
-- `check` doesn't put editions in order, so an older one can pass as the new one.
-- A shipped model that leaves the manual doesn't stop a build, which only points it out, that one time.
-- `check` says nothing of a kept file whose model the shipped edition doesn't have at all.
-- A kept file in the new edition may differ from the shipped file. `check` looks only for lost buttons in
-  it, and lists none of its changes.
-- `--shipped` and `--out` can each be given only once, even with the same value.
-- `--out` is refused if anything has that name, even an empty folder. Its parent has to exist.
-- A topic whose `@for` names a model that its parent lacks is a mistake.
-- A topic doesn't inherit its parent's warnings.
-- A file has only the warnings that its topics require, and only those are checked for its model.
+
+### The manual's notation
 - Topics and warnings share one set of ids. No id begins with a hyphen, and no model is called `not`.
 - A topic or warning ends with its source file.
 - A line ends with LF or CR LF. Any other line break, such as U+2028, is a mistake, and so is any
@@ -61,9 +42,39 @@
 - A use of a value begins at the first `{{`, so `{{{id}}}` is a mistake. In text, write `\{{{id}}}`.
 - A `@value` line may name a group that comes later in the header. Its condition may cover no model.
 - A `@model` after a `@group` or a `@value` is reported at the `@model` line.
-- `values` and `check` sort ids by their characters' codes, so `m10` comes before `m2`.
+
+### Topics, warnings and buttons
+- A topic whose `@for` names a model that its parent lacks is a mistake.
+- A topic doesn't inherit its parent's warnings.
+- A warning is checked for a model only if one of that model's topics requires it.
+- Button numbers belong to each model, so one number may open different topics on different models.
+  A model can't have two `@button` lines for one number.
+- A button that has moved stays moved, even if its old topic comes back, until a
+  `@button N replaces ID` line moves it again.
+- `@replaces` isn't followed in chains. If a replacement is itself replaced before it ships, the new
+  line has to name both. Two topics can't replace the same one for the same model.
+
+### Editions and their folders
+- `--out` is refused if anything has that name, even an empty folder, or if its parent doesn't exist.
+  Neither it nor `--shipped` can be given twice, even with the same value.
+- In an edition's folder and its `discontinued/`, only names that end in `.hlp` and don't begin with a dot
+  are read. Each has to be named for its model, and at least one has to be outside that subfolder.
+  A plain file called `discontinued` is ignored.
+- A model's file is either built or kept, and a folder that has both is refused. `build` points out a model
+  only as it leaves, and doesn't fail. A kept file may differ from the shipped one: `check` looks only for
+  lost buttons in it, lists none of its changes, and says nothing of it if the shipped edition lacks its
+  model. When a model returns, its new topics are those that its kept file doesn't have.
+
+### What `check` lists
+- `check` doesn't put editions in order, so an older one can pass as the new one.
+- A lost warning is only a change, and doesn't fail the check. It's also listed when the topic that a button
+  moves to lacks one of the old topic's warnings.
+- The warnings that a new model lacks are listed only once it's named with `--new-model`.
 - A link with a new target or label is rewording, and so is a paragraph that becomes a step or an item.
   Changing only `@topic` to `@procedure`, or an index term, isn't.
+- `values` and `check` sort ids by their characters' codes, so `m10` comes before `m2`.
+
+### The index and the display
 - Index terms that differ only in case share an entry, by Unicode's default rules. Those pair `i` with `I`,
   so Turkish `İptal` and `iptal` are two entries, as are `Isı` and `ısı`. `ß` and `ẞ` go together, but never
   with `ss` or `SS`.
@@ -73,8 +84,4 @@
   first gives them for that model.
 - Text is wrapped at spaces to 80 columns. Control characters and marks of text direction are
   displayed as U+FFFD.
-- A topic with no steps has no step 1, even if it has text. When a step is missing, not even the warnings
-  are displayed.
-- In an edition's folder, only names that end in `.hlp` and don't begin with a dot are read. Each has
-  to be named for its model. The same goes for `discontinued/`, and a model can't be in both places.
-  There has to be at least one file outside that subfolder. A plain file called `discontinued` is ignored.
+- A topic with no steps has no step 1, even if it has text.
