@@ -5,38 +5,27 @@ import server/scenarios {
   CommandResult, check_all_or_nothing, check_concurrent, read_file_bytes, run_command,
   start_command, write_file,
 }
-import ./samples
-
-const header = "@manual Coffee\n@edition 1\n@model solo: Solo\n@model duo: Duo\n"
-
-const topics = """
-  @topic care: Care
-  @button 10
-  @index cleaning
-  @topic wand: Steam wand
-  @button 20
-  @index milk
-  @index cleaning
-  @under care
-  @for duo
-  """
-
-fn with_tool(scene: fn()) {
-  scenarios.run(main, autostart: false, files: [("header", header), ("topics", topics)], scene)
+import ./commands/tool {
+  contents_of, discontinue_solo, expect_output, passed, ship_first_edition, with_tool,
 }
+import ./samples
 
 test "build writes a file for each model" with scenarios {
   with_tool(() => {
-    expect run_command("build --first-edition header topics --out v1")
-      == CommandResult { stdout: "solo.hlp: 1 topic, 1 button\nduo.hlp: 2 topics, 2 buttons\n" }
-    expect read_file_bytes("v1/duo.hlp") is some(stored) and stored.starts_with("EQHF")
+    expect_output(
+      "build --first-edition header topics --out v1",
+      "solo.hlp: 1 topic, 1 button\nduo.hlp: 2 topics, 2 buttons",
+    )
+    expect contents_of("v1/duo.hlp").starts_with("EQHF")
   })
 }
 
 test "without --out, build only checks" with scenarios {
   with_tool(() => {
-    expect run_command("build --first-edition header topics").stdout
-      == "solo.hlp: 1 topic, 1 button\nduo.hlp: 2 topics, 2 buttons\nNothing was written, since there's no --out.\n"
+    expect_output(
+      "build --first-edition header topics",
+      "solo.hlp: 1 topic, 1 button\nduo.hlp: 2 topics, 2 buttons\nNothing was written, since there's no --out.",
+    )
   })
 }
 
@@ -99,11 +88,11 @@ test "a warning that no @requires line names stops build and values" with scenar
 
 test "build never touches a folder that's already there" with scenarios {
   with_tool(() => {
-    expect run_command("build --first-edition header topics --out v1").exit_code == 0
-    before = read_file_bytes("v1/duo.hlp")
+    ship_first_edition()
+    before = contents_of("v1/duo.hlp")
     expect run_command("build --first-edition header --out v1")
       == CommandResult { exit_code: 2, stderr: "helpc: can't create v1: it already exists\n" }
-    expect read_file_bytes("v1/duo.hlp") == before
+    expect contents_of("v1/duo.hlp") == before
   })
 }
 
@@ -131,11 +120,12 @@ test "a reader that goes away ends the tool with 141" with scenarios {
 
 test "show and contents display what was built" with scenarios {
   with_tool(() => {
-    expect run_command("build --first-edition header topics --out v1").exit_code == 0
-    expect run_command("contents v1/duo.hlp").stdout
-      == "Coffee, edition 1, for the Duo\n\nCare [care]\n  Steam wand [wand]\n"
-    expect run_command("show v1/duo.hlp wand")
-      == CommandResult { stdout: "Steam wand\n==========\nIn: Care [care]\n" }
+    ship_first_edition()
+    expect_output(
+      "contents v1/duo.hlp",
+      "Coffee, edition 1, for the Duo\n\nCare [care]\n  Steam wand [wand]",
+    )
+    expect_output("show v1/duo.hlp wand", "Steam wand\n==========\nIn: Care [care]")
     expect run_command("show v1/solo.hlp wand")
       == CommandResult { exit_code: 1, stderr: "helpc: this file has no topic 'wand'\n" }
     expect run_command("contents header")
@@ -176,10 +166,12 @@ test "no command accepts a file whose parents form a cycle" with scenarios {
 
 test "index displays every term, or those that match" with scenarios {
   with_tool(() => {
-    expect run_command("build --first-edition header topics --out v1").exit_code == 0
-    expect run_command("index v1/duo.hlp").stdout
-      == "cleaning\n  Care [care]\n  Steam wand [wand]\nmilk\n  Steam wand [wand]\n"
-    expect run_command("index v1/duo.hlp Mil").stdout == "milk\n  Steam wand [wand]\n"
+    ship_first_edition()
+    expect_output(
+      "index v1/duo.hlp",
+      "cleaning\n  Care [care]\n  Steam wand [wand]\nmilk\n  Steam wand [wand]",
+    )
+    expect_output("index v1/duo.hlp Mil", "milk\n  Steam wand [wand]")
     expect run_command("index v1/solo.hlp milk") == CommandResult {
       exit_code: 1,
       stderr: "helpc: this file has no index term with 'milk' in it\n",
@@ -189,8 +181,8 @@ test "index displays every term, or those that match" with scenarios {
 
 test "press displays the topic that a button opens" with scenarios {
   with_tool(() => {
-    expect run_command("build --first-edition header topics --out v1").exit_code == 0
-    expect run_command("buttons v1/duo.hlp").stdout == "10  Care [care]\n20  Steam wand [wand]\n"
+    ship_first_edition()
+    expect_output("buttons v1/duo.hlp", "10  Care [care]\n20  Steam wand [wand]")
     expect run_command("press v1/duo.hlp 20") == run_command("show v1/duo.hlp wand")
     expect run_command("press v1/solo.hlp 20")
       == CommandResult { exit_code: 1, stderr: "helpc: this file has no button 20\n" }
@@ -233,10 +225,6 @@ test "show names the replacement of a topic that's gone" with scenarios {
   })
 }
 
-fn ship_first_edition() {
-  expect run_command("build --first-edition header topics --out v1").exit_code == 0
-}
-
 test "build has to be told what was shipped" with scenarios {
   with_tool(() => {
     ship_first_edition()
@@ -263,9 +251,8 @@ test "a new edition keeps the shipped buttons, or isn't built" with scenarios {
 
     write_file("topics", "@topic care: Care\n@replaces wand")
     expect run_command("build header topics --shipped v1 --out v2").exit_code == 0
-    expect run_command("buttons v2/duo.hlp").stdout
-      == "10  Care [care]\n20  Care [care], replaces wand\n"
-    expect run_command("buttons v2/solo.hlp").stdout == "10  Care [care]\n"
+    expect_output("buttons v2/duo.hlp", "10  Care [care]\n20  Care [care], replaces wand")
+    expect_output("buttons v2/solo.hlp", "10  Care [care]")
   })
 }
 
@@ -273,7 +260,7 @@ test "a shipped file that's missing, damaged or another model's stops the build"
   with_tool(() => {
     ship_first_edition()
     command = "build header topics --shipped v1"
-    write_file("v1/duo.hlp", read_file_bytes("v1/solo.hlp") else panic("it was just built"))
+    write_file("v1/duo.hlp", contents_of("v1/solo.hlp"))
     expect run_command(command)
       == CommandResult { exit_code: 2, stderr: "helpc: v1/duo.hlp: it's the help file of 'solo'\n" }
     write_file("v1/duo.hlp", "EQHF")
@@ -290,7 +277,7 @@ test "other files in a shipped folder are ignored" with scenarios {
     ship_first_edition()
     for name in ["._solo.hlp", "solo.hlp.bak", "notes"] { write_file("v1/{name}", "Not help.") }
     expect run_command("build header topics --shipped v1 --out v2").exit_code == 0
-    expect read_file_bytes("v2/duo.hlp") == read_file_bytes("v1/duo.hlp")
+    expect contents_of("v2/duo.hlp") == contents_of("v1/duo.hlp")
   })
 }
 
@@ -298,8 +285,10 @@ test "a model that has left the manual is pointed out" with scenarios {
   with_tool(() => {
     ship_first_edition()
     write_file("header", "@manual Coffee\n@edition 2\n@model duo: Duo")
-    expect run_command("build header topics --shipped v1 --out v2").stdout
-      == "duo.hlp: 2 topics, 2 buttons\nsolo.hlp: not built, since the manual no longer has this model\n"
+    expect_output(
+      "build header topics --shipped v1 --out v2",
+      "duo.hlp: 2 topics, 2 buttons\nsolo.hlp: not built, since the manual no longer has this model",
+    )
   })
 }
 
@@ -314,9 +303,7 @@ test "check compares two folders or two files" with scenarios {
       stderr: "duo: button 20 opened 'wand', and is missing\n",
     }
 
-    expect run_command("check v1/solo.hlp v2/solo.hlp") == CommandResult {
-      stdout: "Every shipped button reaches its topic or a declared replacement.\n",
-    }
+    expect_output("check v1/solo.hlp v2/solo.hlp", passed)
 
     expect run_command("check v1/solo.hlp v2/duo.hlp").exit_code == 1
     expect run_command("check v1 v2/solo.hlp --discontinued duo") == CommandResult {
@@ -365,12 +352,9 @@ test "check only passes a model that has no shipped file if it's named as new" w
       stderr: "solo: there's no shipped file: if the model is new, pass --new-model solo\n",
     }
 
-    expect run_command("check v1 v2 --new-model solo")
-      == CommandResult { stdout: "solo: the model is new\n{passed}" }
+    expect_output("check v1 v2 --new-model solo", "solo: the model is new\n{passed}")
   })
 }
-
-const passed = "Every shipped button reaches its topic or a declared replacement.\n"
 
 const presses_1 = """
   @manual Presses
@@ -423,20 +407,24 @@ test "a model that misses an edition comes back with its buttons" with scenarios
     write_file("e1", presses_1)
     write_file("e2", presses_2)
     write_file("e3", presses_3)
-    expect run_command("build e1 --first-edition --out v1")
-      == CommandResult { stdout: "solo.hlp: 2 topics, 2 buttons\nduo.hlp: 1 topic, 1 button\n" }
-    expect run_command("build e2 --shipped v1 --out v2") == CommandResult {
-      stdout: "duo.hlp: 1 topic, 1 button\nsolo.hlp: not built, since the manual no longer has this model\n",
-    }
+    expect_output(
+      "build e1 --first-edition --out v1",
+      "solo.hlp: 2 topics, 2 buttons\nduo.hlp: 1 topic, 1 button",
+    )
+    expect_output(
+      "build e2 --shipped v1 --out v2",
+      "duo.hlp: 1 topic, 1 button\nsolo.hlp: not built, since the manual no longer has this model",
+    )
 
     expect run_command("build e3 --shipped v2 --new-model solo --new-model pro") == CommandResult {
       exit_code: 1,
       stderr: "the model 'solo' isn't new: it has a shipped file\n",
     }
 
-    expect run_command("build e3 --shipped v2 --new-model pro --out v3") == CommandResult {
-      stdout: "solo.hlp: 1 topic, 2 buttons\nduo.hlp: 1 topic, 1 button\npro.hlp: 1 topic, 0 buttons\n",
-    }
+    expect_output(
+      "build e3 --shipped v2 --new-model pro --out v3",
+      "solo.hlp: 1 topic, 2 buttons\nduo.hlp: 1 topic, 1 button\npro.hlp: 1 topic, 0 buttons",
+    )
 
     for button in [10, 20] {
       expect run_command("press v3/solo.hlp {button}").stdout.starts_with("Draining\n")
@@ -455,8 +443,7 @@ test "a model that misses an edition comes back with its buttons" with scenarios
       stderr: "pro: there's no shipped file: if the model is new, pass --new-model pro\n",
     }
 
-    expect run_command("check v2 v3 --new-model pro")
-      == CommandResult { stdout: "{changes}\npro: the model is new\n{passed}" }
+    expect_output("check v2 v3 --new-model pro", "{changes}\npro: the model is new\n{passed}")
   })
 }
 
@@ -514,15 +501,13 @@ fn expect_lineups(lineups: [Lineup]) {
           if staying.has(each) { added } else { "%: the model is discontinued\n" },
         )
       )
-      expect run_command(
-        "check v{number - 1} v{number}{named}{for_all(leaving, " --discontinued %")}"
+      expect_output(
+        "check v{number - 1} v{number}{named}{for_all(leaving, " --discontinued %")}",
+        changes.join("")
+          + for_all(returning, added)
+          + for_all(new, "%: the model is new\n")
+          + passed,
       )
-        == CommandResult {
-          stdout: changes.join("")
-            + for_all(returning, added)
-            + for_all(new, "%: the model is new\n")
-            + passed,
-        }
     }
 
     last = machines
@@ -539,22 +524,13 @@ test "a model can stay out for several editions, and leave again" with scenarios
   with_tool(() => expect_lineups(lineups.map(first => Lineup { first, second: none })))
 }
 
-// Ships v1, and then v2, which keeps solo's file.
-fn discontinue_solo() {
-  ship_first_edition()
-  write_file("header", "@manual Coffee\n@edition 2\n@model duo: Duo")
-  expect run_command("build header topics --shipped v1 --out v2").exit_code == 0
-}
-
-fn contents_of(path: Str) -> List<u8> { read_file_bytes(path) else panic("it was just built") }
-
 test "check needs --discontinued when a model leaves, and always needs its kept file"
     with scenarios {
   with_tool(() => {
     discontinue_solo()
     expect run_command("build header topics --shipped v2 --out v3").exit_code == 0
-    expect run_command("check v2 v3 --discontinued solo") == CommandResult { stdout: passed }
-    expect run_command("check v1/duo.hlp v3") == CommandResult { stdout: passed }
+    expect_output("check v2 v3 --discontinued solo", passed)
+    expect_output("check v1/duo.hlp v3", passed)
     expect run_command("check v1/duo.hlp v3 --new-model solo").exit_code == 1
 
     expect run_command("check v1 v2") == CommandResult {
@@ -562,8 +538,7 @@ test "check needs --discontinued when a model leaves, and always needs its kept 
       stderr: "solo: there's no new file: if that's intended, pass --discontinued solo\n",
     }
 
-    expect run_command("check v1 v2 --discontinued solo")
-      == CommandResult { stdout: "solo: the model is discontinued\n{passed}" }
+    expect_output("check v1 v2 --discontinued solo", "solo: the model is discontinued\n{passed}")
 
     scenarios.remove_file("v3/discontinued/solo.hlp")
     for arguments in [
@@ -619,7 +594,7 @@ test "a plain file called discontinued is ignored, and so are other files among 
       write_file("v2/discontinued/{name}", "Not help.")
     }
 
-    expect run_command("check v2 v1") == CommandResult { stdout: passed }
+    expect_output("check v2 v1", passed)
   })
 }
 
@@ -708,15 +683,11 @@ const presses = """
   """
 
 const built_presses =
-  "solo.hlp: 1 topic, 1 button\nduo.hlp: 2 topics, 1 button\npro.hlp: 2 topics, 1 button\n"
+  "solo.hlp: 1 topic, 1 button\nduo.hlp: 2 topics, 1 button\npro.hlp: 2 topics, 1 button"
 
 fn ship_presses() {
   write_file("e1", presses)
-  expect run_command("build e1 --first-edition --out v1") == CommandResult { stdout: built_presses }
-}
-
-fn expect_output(command: Str, lines: Str) {
-  expect run_command(command) == CommandResult { stdout: "{lines}\n" }
+  expect_output("build e1 --first-edition --out v1", built_presses)
 }
 
 test "a model's text, titles, links and index show its own values" with scenarios {
@@ -802,12 +773,12 @@ test "check lists only the words that changed, and a new model needs its own val
   with_tool(() => {
     ship_presses()
     write_file("e2", second)
-    expect run_command("build e2 --shipped v1 --out v2") == CommandResult { stdout: built_presses }
+    expect_output("build e2 --shipped v1 --out v2", built_presses)
     expect_output(
       "check v1 v2",
       """
         pro: the topic 'drain' is reworded
-        Every shipped button reaches its topic or a declared replacement.
+        {passed}
         """,
     )
 
@@ -1087,7 +1058,7 @@ test "check lists the warnings that a new model or topic lacks, and another mode
         c: the model is new
         c: the topic 'drain' lacks the warning 'hot', which another model has
         c: the topic 'flush' lacks the warning 'hot', which another model has
-        Every shipped button reaches its topic or a declared replacement.
+        {passed}
         """,
     )
   })
@@ -1174,7 +1145,7 @@ test "a second edition is built, checked and read, and check lists no rewrapping
         a: the topic 'flush' is new
         a: button 100 moves from 'drain' to 'flush'
         b: the model is discontinued
-        Every shipped button reaches its topic or a declared replacement.
+        {passed}
         """,
     )
     expect run_command("check v2 v2/a.hlp --discontinued b") == CommandResult {
