@@ -356,7 +356,7 @@ test "check only passes a model that has no shipped file if it's named as new" w
   })
 }
 
-const presses_1 = """
+const solo_with_tray = """
   @manual Presses
   @edition 1
   @model solo: Solo
@@ -373,7 +373,7 @@ const presses_1 = """
   Empty it.
   """
 
-const presses_2 = """
+const solo_left_out = """
   @manual Presses
   @edition 2
   @model duo: Duo
@@ -384,7 +384,7 @@ const presses_2 = """
   @step Open the valve.
   """
 
-const presses_3 = """
+const solo_back_without_tray = """
   @manual Presses
   @edition 3
   @model solo: Solo
@@ -404,9 +404,9 @@ const presses_3 = """
 
 test "a model that misses an edition comes back with its buttons" with scenarios {
   with_tool(() => {
-    write_file("e1", presses_1)
-    write_file("e2", presses_2)
-    write_file("e3", presses_3)
+    write_file("e1", solo_with_tray)
+    write_file("e2", solo_left_out)
+    write_file("e3", solo_back_without_tray)
     expect_output(
       "build e1 --first-edition --out v1",
       "solo.hlp: 2 topics, 2 buttons\nduo.hlp: 1 topic, 1 button",
@@ -618,7 +618,8 @@ test "a kept file has the same bytes, even if this program would encode it anoth
   })
 }
 
-test "a forged file isn't kept where it wouldn't be read again" with scenarios {
+test "a shipped file that isn't named for its model is refused, however odd the model's id"
+    with scenarios {
   var file = samples.file_of("")
   file.model = each("../duo", "a/b", ".a", "")
   with_tool(() => {
@@ -650,7 +651,7 @@ test "an option takes a model, and not a group" with scenarios {
   })
 }
 
-const presses = """
+const values_by_model = """
   @manual Presses
   @edition 1
   @model solo: Solo
@@ -682,17 +683,17 @@ const presses = """
   Fit it after you [[drain|drain the \{\{oil}}]].
   """
 
-const built_presses =
+const values_by_model_built =
   "solo.hlp: 1 topic, 1 button\nduo.hlp: 2 topics, 1 button\npro.hlp: 2 topics, 1 button"
 
-fn ship_presses() {
-  write_file("e1", presses)
-  expect_output("build e1 --first-edition --out v1", built_presses)
+fn ship_values_by_model() {
+  write_file("e1", values_by_model)
+  expect_output("build e1 --first-edition --out v1", values_by_model_built)
 }
 
 test "a model's text, titles, links and index show its own values" with scenarios {
   with_tool(() => {
-    ship_presses()
+    ship_values_by_model()
     expect_output(
       "press v1/duo.hlp 10",
       """
@@ -727,7 +728,7 @@ test "a model's text, titles, links and index show its own values" with scenario
 
 test "values lists each model's values, and where they're used" with scenarios {
   with_tool(() => {
-    write_file("e1", presses)
+    write_file("e1", values_by_model)
     expect_output(
       "values e1",
       """
@@ -763,7 +764,7 @@ test "values lists each model's values, and where they're used" with scenarios {
 
 test "check lists only the words that changed, and a new model needs its own values"
     with scenarios {
-  second = presses
+  second = values_by_model
     .replace("@edition 1", "@edition 2")
     .replace("large: 40 Nm\n@value wait: an hour", "duo: 40 Nm\n@value torque for pro: 45 Nm")
     .replace(`{{wait}}`, "an hour")
@@ -771,9 +772,9 @@ test "check lists only the words that changed, and a new model needs its own val
     .replace("@edition 2", "@edition 3")
     .replace("@group large: duo pro", "@model max: Max\n@group large: duo pro max")
   with_tool(() => {
-    ship_presses()
+    ship_values_by_model()
     write_file("e2", second)
-    expect_output("build e2 --shipped v1 --out v2", built_presses)
+    expect_output("build e2 --shipped v1 --out v2", values_by_model_built)
     expect_output(
       "check v1 v2",
       """
@@ -912,7 +913,7 @@ test "--step takes one whole number, from 1 to 4294967295" with scenarios {
 
 test "show and press print the warnings before a later step too" with scenarios {
   with_tool(() => {
-    ship_presses()
+    ship_values_by_model()
     for command in ["show v1/solo.hlp drain", "press v1/solo.hlp 10"] {
       expect_output(
         "{command} --step 2",
@@ -933,7 +934,8 @@ test "show and press print the warnings before a later step too" with scenarios 
   })
 }
 
-const draining_1 = """
+// The warning is for just the models that are named, and the index has both Masse and Maße.
+const warns_a_and_b = """
   @manual Presses
   @edition 1
   @model a: Press A
@@ -955,69 +957,24 @@ const draining_1 = """
   @index MASSE
   """
 
-const draining_2 = """
-  @manual Presses
-  @edition 2
-  @model a: Press A
-  @model b: Press B
-  @model c: Press C
-  @warning hot: Hot water
-  The water scalds.
-  @procedure drain: Draining
-  @button 1
-  @if a b
-  @requires hot
-  @end
-  @step Open the valve.
-  @topic weight: Gewicht
-  @index Masse
-  @topic size: Abmessungen
-  @index Maße
-  @if b
-  @button 2
-  @end
-  @topic data: Daten
-  @index MAẞE
-  @index MASSE
-  @procedure flush: Flushing
-  @if a
-  @requires hot
-  @end
-  @step Run the pump.
-  """
+// Adds the model c, a button 2 for b, and a procedure that has the warning only on a.
+const c_joins_unwarned = warns_a_and_b
+    .replace("@edition 1", "@edition 2")
+    .replace("@model b: Press B", "@model b: Press B\n@model c: Press C")
+    .replace("@index Maße", "@index Maße\n@if b\n@button 2\n@end")
+  + "\n@procedure flush: Flushing\n@if a\n@requires hot\n@end\n@step Run the pump."
 
-const draining_3 = """
-  @manual Presses
-  @edition 3
-  @model a: Press A
-  @model c: Press C
-  @warning hot: Hot water
-  The water scalds.
-  @procedure drain: Draining
-  @button 1
-  @if a
-  @requires hot
-  @end
-  @step Open the valve.
-  @topic weight: Gewicht
-  @index Masse
-  @topic size: Abmessungen
-  @index Maße
-  @topic data: Daten
-  @index MAẞE
-  @index MASSE
-  @procedure flush: Flushing
-  @if a
-  @requires hot
-  @end
-  @step Run the pump.
-  """
+const b_leaves = c_joins_unwarned
+  .replace("@edition 2", "@edition 3")
+  .replace("@model b: Press B\n", "")
+  .replace("@if a b", "@if a")
+  .replace("@if b\n@button 2\n@end\n", "")
 
-// Ships v1 for a and b, and then v2, which adds c and gives b a button 2.
-fn ship_draining() {
-  write_file("e1", draining_1)
-  write_file("e2", draining_2)
-  write_file("e3", draining_3)
+// Ships v1 and v2, and leaves the third edition in the file "e3".
+fn ship_until_c_joins() {
+  write_file("e1", warns_a_and_b)
+  write_file("e2", c_joins_unwarned)
+  write_file("e3", b_leaves)
   expect_output(
     "build e1 --first-edition --out v1",
     "a.hlp: 4 topics, 1 button\nb.hlp: 4 topics, 1 button",
@@ -1030,7 +987,7 @@ fn ship_draining() {
 
 test "--discontinued doesn't excuse a kept file from the wrong edition" with scenarios {
   with_tool(() => {
-    ship_draining()
+    ship_until_c_joins()
     expect_output(
       "build e3 --shipped v1 --new-model c --out v3",
       """
@@ -1047,7 +1004,7 @@ test "--discontinued doesn't excuse a kept file from the wrong edition" with sce
 test "check lists the warnings that a new model or topic lacks, and another model has"
     with scenarios {
   with_tool(() => {
-    ship_draining()
+    ship_until_c_joins()
     expect_output(
       "check v1 v2 --new-model c",
       """
@@ -1066,7 +1023,7 @@ test "check lists the warnings that a new model or topic lacks, and another mode
 
 test "--shipped doesn't take a single file" with scenarios {
   with_tool(() => {
-    ship_draining()
+    ship_until_c_joins()
     expect run_command("build e3 --shipped v2/a.hlp --new-model c --out v4") == CommandResult {
       exit_code: 2,
       stderr: "helpc: v2/a.hlp: it isn't a folder: --shipped needs the edition's folder\n",
@@ -1078,7 +1035,7 @@ test "--shipped doesn't take a single file" with scenarios {
 
 test "Masse and Maße are two entries, and a search finds both" with scenarios {
   with_tool(() => {
-    ship_draining()
+    ship_until_c_joins()
     for word in ["masse", "maße", "MAẞE"] {
       expect_output(
         "index v2/a.hlp {word}",
