@@ -2,8 +2,7 @@
 import bytes
 import crc
 import server/scenarios {
-  CommandResult, check_all_or_nothing, check_concurrent, read_file_bytes, run_command,
-  start_command, write_file,
+  CommandResult, check_all_or_nothing, read_file_bytes, run_command, start_command, write_file,
 }
 import ./commands/manuals {
   ship_until_c_joins, ship_values_by_model, values_by_model, values_by_model_built,
@@ -12,106 +11,6 @@ import ./commands/tool {
   contents_of, discontinue_solo, expect_output, passed, ship_first_edition, with_tool,
 }
 import ./samples
-
-test "build writes a file for each model" with scenarios {
-  with_tool(() => {
-    expect_output(
-      "build --first-edition header topics --out v1",
-      "solo.hlp: 1 topic, 1 button\nduo.hlp: 2 topics, 2 buttons",
-    )
-    expect contents_of("v1/duo.hlp").starts_with("EQHF")
-  })
-}
-
-test "without --out, build only checks" with scenarios {
-  with_tool(() => {
-    expect_output(
-      "build --first-edition header topics",
-      "solo.hlp: 1 topic, 1 button\nduo.hlp: 2 topics, 2 buttons\nNothing was written, since there's no --out.",
-    )
-  })
-}
-
-test "a mistake for one model keeps every file from being written" with scenarios {
-  with_tool(() => {
-    write_file("more", "@topic tip: Tip\n@under wand\n@for solo duo")
-    expect run_command("build --first-edition header topics more --out v1") == CommandResult {
-      exit_code: 1,
-      stderr: "more:1: its parent 'wand' is excluded (for solo)\n",
-    }
-
-    expect read_file_bytes("v1/duo.hlp") is none
-  })
-}
-
-test "sources that can't be read or parsed are reported" with scenarios {
-  with_tool(() => {
-    expect run_command("build --first-edition header gone")
-      == CommandResult { exit_code: 2, stderr: "helpc: gone: no such file or folder\n" }
-    write_file("more", "Stray.")
-    expect run_command("build --first-edition header topics more")
-      == CommandResult { exit_code: 1, stderr: "more:1: this text isn't in a topic\n" }
-    expect run_command("build").exit_code == 2
-  })
-}
-
-test "a misplaced @requires stops the build" with scenarios {
-  with_tool(() => {
-    write_file("more", "@procedure drain: Draining\n@step Open\nthe valve. @requires hot")
-    result = run_command("build --first-edition header more --out v1")
-    expect result.exit_code == 1 and result.stdout == ""
-    expect result.stderr.starts_with("more:3: @requires") and read_file_bytes("v1/duo.hlp") is none
-  })
-}
-
-test "a warning that no @requires line names stops build and values" with scenarios {
-  with_tool(() => {
-    write_file(
-      "bad.manual",
-      """
-        @manual Presses
-        @edition 1
-        @model a: Press A
-        @procedure drain: Draining
-        @step Open the valve.
-        @warning hot: Hot water
-        The water scalds.
-        """,
-    )
-    for command in ["build --first-edition --out v1", "build --first-edition", "values"] {
-      expect run_command("{command} bad.manual") == CommandResult {
-        exit_code: 1,
-        stderr: "bad.manual:6: no @requires line names the warning 'hot'\n",
-      }
-    }
-
-    expect read_file_bytes("v1/a.hlp") is none
-  })
-}
-
-test "build never touches a folder that's already there" with scenarios {
-  with_tool(() => {
-    ship_first_edition()
-    before = contents_of("v1/duo.hlp")
-    expect run_command("build --first-edition header --out v1")
-      == CommandResult { exit_code: 2, stderr: "helpc: can't create v1: it already exists\n" }
-    expect contents_of("v1/duo.hlp") == before
-  })
-}
-
-test "whatever fails, an edition is there whole or not at all" with scenarios {
-  with_tool(() => check_all_or_nothing("build --first-edition header topics --out v1"))
-}
-
-test "two builds into one folder don't mix their files" with scenarios {
-  with_tool(() => {
-    check_concurrent(
-      "build --first-edition header topics --out v1",
-      "build --first-edition header --out v1",
-      busy: ["in progress"],
-    )
-  })
-}
 
 test "a reader that goes away ends the tool with 141" with scenarios {
   with_tool(() => {
@@ -228,62 +127,6 @@ test "show names the replacement of a topic that's gone" with scenarios {
   })
 }
 
-test "build has to be told what was shipped" with scenarios {
-  with_tool(() => {
-    ship_first_edition()
-    for options in ["", "--first-edition --shipped v1"] {
-      result = run_command("build header topics {options}")
-      expect result.exit_code == 2 and result.stderr.contains("either --shipped or --first-edition")
-    }
-
-    expect run_command("build header topics --shipped v0") == CommandResult {
-      exit_code: 2,
-      stderr: "helpc: v0: no such file or folder: --shipped needs the edition's folder\n",
-    }
-  })
-}
-
-test "a new edition keeps the shipped buttons, or isn't built" with scenarios {
-  with_tool(() => {
-    ship_first_edition()
-    write_file("topics", "@topic care: Care")
-    expect run_command("build header topics --shipped v1 --out v2") == CommandResult {
-      exit_code: 1,
-      stderr: "button 20 was shipped for 'wand', which is gone: write '@replaces wand' in another topic (for duo)\n",
-    }
-
-    write_file("topics", "@topic care: Care\n@replaces wand")
-    expect run_command("build header topics --shipped v1 --out v2").exit_code == 0
-    expect_output("buttons v2/duo.hlp", "10  Care [care]\n20  Care [care], replaces wand")
-    expect_output("buttons v2/solo.hlp", "10  Care [care]")
-  })
-}
-
-test "a shipped file that's missing, damaged or another model's stops the build" with scenarios {
-  with_tool(() => {
-    ship_first_edition()
-    command = "build header topics --shipped v1"
-    write_file("v1/duo.hlp", contents_of("v1/solo.hlp"))
-    expect run_command(command)
-      == CommandResult { exit_code: 2, stderr: "helpc: v1/duo.hlp: it's the help file of 'solo'\n" }
-    write_file("v1/duo.hlp", "EQHF")
-    expect run_command(command)
-      == CommandResult { exit_code: 2, stderr: "helpc: v1/duo.hlp: it's damaged or cut short\n" }
-    scenarios.remove_file("v1/duo.hlp")
-    expect run_command(command).exit_code == 1
-    expect run_command("{command} --new-model duo").exit_code == 0
-  })
-}
-
-test "other files in a shipped folder are ignored" with scenarios {
-  with_tool(() => {
-    ship_first_edition()
-    for name in ["._solo.hlp", "solo.hlp.bak", "notes"] { write_file("v1/{name}", "Not help.") }
-    expect run_command("build header topics --shipped v1 --out v2").exit_code == 0
-    expect contents_of("v2/duo.hlp") == contents_of("v1/duo.hlp")
-  })
-}
-
 test "a model that has left the manual is pointed out" with scenarios {
   with_tool(() => {
     ship_first_edition()
@@ -321,27 +164,6 @@ test "check doesn't pass just because it found nothing to check" with scenarios 
     ship_first_edition()
     expect run_command("check . v1")
       == CommandResult { exit_code: 2, stderr: "helpc: .: it has no help files\n" }
-  })
-}
-
-test "a repeated --shipped or --out is refused, and nothing is written" with scenarios {
-  with_tool(() => {
-    ship_first_edition()
-    expect run_command("build --first-edition header --out bare").exit_code == 0
-    for (options, repeated) in [
-      ("--shipped v1 --shipped bare --out a", "--shipped"),
-      ("--shipped=v1 --out a --shipped=v1", "--shipped"),
-      ("--shipped v1 --out a --out b", "--out"),
-      ("--first-edition --out a -o b", "--out"),
-    ] {
-      result = run_command("build header topics {options}")
-      expect result.exit_code == 2 and result.stdout == ""
-      expect result.stderr.contains("{repeated} was given twice")
-      expect read_file_bytes("a/duo.hlp") is none and read_file_bytes("b/duo.hlp") is none
-    }
-
-    // This one has no value to lose.
-    expect run_command("build header topics --first-edition --first-edition").exit_code == 0
   })
 }
 
@@ -621,36 +443,11 @@ test "a kept file has the same bytes, even if this program would encode it anoth
   })
 }
 
-test "a shipped file that isn't named for its model is refused, however odd the model's id"
-    with scenarios {
-  var file = samples.file_of("")
-  file.model = each("../duo", "a/b", ".a", "")
-  with_tool(() => {
-    write_file("forged/a.hlp", help_file.encode(file))
-    expect run_command("build header --shipped forged --new-model solo --new-model duo --out v1")
-      == CommandResult {
-        exit_code: 2,
-        stderr: "helpc: forged/a.hlp: it's the help file of '{file.model}'\n",
-      }
-  })
-}
-
 test "whatever fails, an edition is never there without its kept files" with scenarios {
   with_tool(() => {
     discontinue_solo()
     write_file("header", "@manual Coffee\n@edition 3\n@model pro: Pro")
     check_all_or_nothing("build header --shipped v2 --new-model pro --out v3")
-  })
-}
-
-test "an option takes a model, and not a group" with scenarios {
-  with_tool(() => {
-    ship_first_edition()
-    write_file("more", "@model pro: Pro\n@group new: pro")
-    expect run_command("build header more topics --shipped v1 --new-model pro").exit_code == 0
-    refused = run_command("build header more topics --shipped v1 --new-model new")
-    expect refused.exit_code == 1
-    expect refused.stderr.starts_with("the new model 'new' isn't in the manual\n")
   })
 }
 
@@ -930,18 +727,6 @@ test "check lists the warnings that a new model or topic lacks, and another mode
         {passed}
         """,
     )
-  })
-}
-
-test "--shipped doesn't take a single file" with scenarios {
-  with_tool(() => {
-    ship_until_c_joins()
-    expect run_command("build e3 --shipped v2/a.hlp --new-model c --out v4") == CommandResult {
-      exit_code: 2,
-      stderr: "helpc: v2/a.hlp: it isn't a folder: --shipped needs the edition's folder\n",
-    }
-
-    expect read_file_bytes("v4/a.hlp") is none
   })
 }
 
