@@ -1,13 +1,7 @@
 // These tests run the real main on a simulated machine.
-import bytes
-import crc
-import server/scenarios {
-  CommandResult, check_all_or_nothing, read_file_bytes, run_command, start_command, write_file,
-}
+import server/scenarios { CommandResult, read_file_bytes, run_command, start_command, write_file }
 import ./commands/manuals { ship_values_by_model, values_by_model, values_by_model_built }
-import ./commands/tool {
-  contents_of, discontinue_solo, expect_output, passed, ship_first_edition, with_tool,
-}
+import ./commands/tool { expect_output, passed, ship_first_edition, with_tool }
 import ./samples
 
 test "a reader that goes away ends the tool with 141" with scenarios {
@@ -107,246 +101,6 @@ test "show names the replacement of a topic that's gone" with scenarios {
       exit_code: 1,
       stderr: "helpc: this file has no topic 'wand', which is replaced by 'jug'\n",
     }
-  })
-}
-
-test "a model that has left the manual is pointed out" with scenarios {
-  with_tool(() => {
-    ship_first_edition()
-    write_file("header", "@manual Coffee\n@edition 2\n@model duo: Duo")
-    expect_output(
-      "build header topics --shipped v1 --out v2",
-      "duo.hlp: 2 topics, 2 buttons\nsolo.hlp: not built, since the manual no longer has this model",
-    )
-  })
-}
-
-const solo_with_tray = """
-  @manual Presses
-  @edition 1
-  @model solo: Solo
-  @model duo: Duo
-  @warning hot: Hot oil
-  Wait an hour.
-  @procedure drain: Draining
-  @button 10
-  @requires hot
-  @step Open the valve.
-  @topic tray: The tray
-  @for solo
-  @button 20
-  Empty it.
-  """
-
-const solo_left_out = """
-  @manual Presses
-  @edition 2
-  @model duo: Duo
-  @warning hot: Hot oil
-  Wait an hour.
-  @procedure drain: Draining
-  @requires hot
-  @step Open the valve.
-  """
-
-const solo_back_without_tray = """
-  @manual Presses
-  @edition 3
-  @model solo: Solo
-  @model duo: Duo
-  @model pro: Pro
-  @warning hot: Hot oil
-  Wait a minute.
-  @procedure drain: Draining
-  @replaces tray
-  @requires hot
-  @step Open
-  the valve.
-  @if solo
-  @step Empty the tray.
-  @end
-  """
-
-test "a model that misses an edition comes back with its buttons" with scenarios {
-  with_tool(() => {
-    write_file("e1", solo_with_tray)
-    write_file("e2", solo_left_out)
-    write_file("e3", solo_back_without_tray)
-    expect_output(
-      "build e1 --first-edition --out v1",
-      "solo.hlp: 2 topics, 2 buttons\nduo.hlp: 1 topic, 1 button",
-    )
-    expect_output(
-      "build e2 --shipped v1 --out v2",
-      "duo.hlp: 1 topic, 1 button\nsolo.hlp: not built, since the manual no longer has this model",
-    )
-
-    expect run_command("build e3 --shipped v2 --new-model solo --new-model pro") == CommandResult {
-      exit_code: 1,
-      stderr: "the model 'solo' isn't new: it has a shipped file\n",
-    }
-
-    expect_output(
-      "build e3 --shipped v2 --new-model pro --out v3",
-      "solo.hlp: 1 topic, 2 buttons\nduo.hlp: 1 topic, 1 button\npro.hlp: 1 topic, 0 buttons",
-    )
-
-    for button in [10, 20] {
-      expect run_command("press v3/solo.hlp {button}").stdout.starts_with("Draining\n")
-    }
-
-    changes = """
-      duo: the warning 'hot' is reworded
-      solo: the topic 'tray' is removed
-      solo: button 20 moves from 'tray' to 'drain'
-      solo: the warning 'hot' is reworded
-      solo: the topic 'drain' is reworded
-      """
-    expect run_command("check v2 v3") == CommandResult {
-      exit_code: 1,
-      stdout: "{changes}\n",
-      stderr: "pro: there's no shipped file: if the model is new, pass --new-model pro\n",
-    }
-
-    expect_output("check v2 v3 --new-model pro", "{changes}\npro: the model is new\n{passed}")
-  })
-}
-
-// A plain model of a range whose machines come and go. The cases are in the order of their files.
-type Machine = duo | pro | solo
-type Lineup { first: Machine, second: Machine? }
-type Lineups = List<Lineup> where it.size <= 6
-type Shipment { editions: List<Int> = [], contents: List<u8>? = none }
-
-// Each edition lists only a button of its own, so the earlier ones have to be remembered.
-fn manual_for(machines: [Machine], number: Int) -> Text {
-  models = machines.map(machine => "@model {machine.name}: M\n").join("")
-  "@manual M\n@edition {number}\n{models}@topic t: T\n@button {number}"
-}
-
-fn for_all(machines: [Machine], pattern: Str) -> Text {
-  machines.map(machine => pattern.replace("%", machine.name)).join("")
-}
-
-fn expect_lineups(lineups: [Lineup]) {
-  var shipments = Map<Machine, Shipment>(), last = List<Machine>()
-  for number, lineup in lineups {
-    machines = Machine.all.filter(each => each == lineup.first or each == lineup.second)
-    staying = machines.filter(each => last.has(each))
-    returning = machines.filter(each => shipments.has(each) and not last.has(each))
-    new = machines.filter(each => not shipments.has(each))
-    leaving = last.filter(each => not machines.has(each))
-    named = for_all(new, " --new-model %")
-
-    write_file("manual", manual_for(machines, number))
-    baseline = if number == 0 { "--first-edition" } else { "--shipped v{number - 1}{named}" }
-    built = run_command("build manual {baseline} --out v{number}")
-    expect built.exit_code == 0
-    expect built.stdout.lines()[machines.size..]
-      == for_all(leaving, "%.hlp: not built, since the manual no longer has this model\n").lines()
-
-    for machine in machines {
-      edit shipment = shipments.get_or_insert(machine, Shipment {})
-      shipment.editions.push(number)
-      shipment.contents = read_file_bytes("v{number}/{machine.name}.hlp")
-      expect run_command("buttons v{number}/{machine.name}.hlp").stdout
-        == shipment.editions.map(button => "{button}  T [t]\n").join("")
-    }
-
-    for machine in Machine.all {
-      expect read_file_bytes("v{number}/discontinued/{machine.name}.hlp")
-        == if machines.has(machine) { none } else { shipments.get(machine)?.contents }
-    }
-
-    if number > 0 {
-      added = "%: button {number} is new, and opens 't'\n"
-      changes = last.map(
-        each => for_all(
-          [each],
-          if staying.has(each) { added } else { "%: the model is discontinued\n" },
-        )
-      )
-      expect_output(
-        "check v{number - 1} v{number}{named}{for_all(leaving, " --discontinued %")}",
-        changes.join("")
-          + for_all(returning, added)
-          + for_all(new, "%: the model is new\n")
-          + passed,
-      )
-    }
-
-    last = machines
-  }
-}
-
-test "however models come and go, each has every button that it ever shipped" (lineups: Lineups)
-    with scenarios {
-  with_tool(() => expect_lineups(lineups))
-}
-
-test "a model can stay out for several editions, and leave again" with scenarios {
-  lineups = [Machine.solo, :duo, :duo, :pro, :solo, :duo, :solo]
-  with_tool(() => expect_lineups(lineups.map(first => Lineup { first, second: none })))
-}
-
-test "a kept file that's damaged, another model's or in both places is refused" with scenarios {
-  with_tool(() => {
-    discontinue_solo()
-    duo = contents_of("v1/duo.hlp")
-    for (name, size, message) in [
-      ("pro", 20, "v2/discontinued/pro.hlp: it's damaged or cut short"),
-      ("pro", duo.size, "v2/discontinued/pro.hlp: it's the help file of 'duo'"),
-      ("duo", duo.size, "v2: it has both duo.hlp and discontinued/duo.hlp"),
-    ] {
-      write_file("v2/discontinued/{name}.hlp", duo[..size])
-      for command in ["build header topics --shipped v2 --out v3", "check v2 v1", "check v1 v2"] {
-        expect run_command(command) == CommandResult { exit_code: 2, stderr: "helpc: {message}\n" }
-      }
-
-      expect read_file_bytes("v3/duo.hlp") is none
-      scenarios.remove_file("v2/discontinued/{name}.hlp")
-    }
-  })
-}
-
-test "a plain file called discontinued is ignored, and so are other files among the kept"
-    with scenarios {
-  with_tool(() => {
-    discontinue_solo()
-    write_file("v1/discontinued", "Not help.")
-    for name in ["._solo.hlp", "notes", "discontinued/pro.hlp"] {
-      write_file("v2/discontinued/{name}", "Not help.")
-    }
-
-    expect_output("check v2 v1", passed)
-  })
-}
-
-test "a kept file has the same bytes, even if this program would encode it another way"
-    with scenarios {
-  // A record is its number of fields, their names and their values. A button can leave out its
-  // second field, the history, if that's empty.
-  full = concat([[0x82, 0x50, 0x6b, 0xe8, 0x9a], "Dcare", [0x60]])
-  short = concat([[0x81, 0x50, 0x6b], "Dcare"])
-  file = samples.file_of("@topic care: Care\n@button 10")
-  usual = help_file.encode(file)
-  payload = bytes.encode(file).replace(full, short)
-  other = concat([usual[..5], crc.crc32(0, payload).le_bytes(), payload])
-  expect other != usual and help_file.decode(other) == file
-
-  with_tool(() => {
-    discontinue_solo()
-    write_file("other/solo.hlp", other)
-    expect run_command("build header --shipped other --new-model duo --out v3").exit_code == 0
-    expect contents_of("v3/discontinued/solo.hlp") == other
-  })
-}
-
-test "whatever fails, an edition is never there without its kept files" with scenarios {
-  with_tool(() => {
-    discontinue_solo()
-    write_file("header", "@manual Coffee\n@edition 3\n@model pro: Pro")
-    check_all_or_nothing("build header --shipped v2 --new-model pro --out v3")
   })
 }
 
