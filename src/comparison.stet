@@ -34,112 +34,120 @@ pub fn compare(
     }
   }
 
-  faults = shipped.keys().flat_map(model => {
-    model_faults(shipped[model], new.get(model), discontinued.has(model))
+  on_any_model = built_warnings(new)
+  models = shipped.keys() + new.keys().filter(model => not shipped.has(model))
+  found = models.map(model => {
+    compare_model(model, shipped, new, discontinued, new_models, on_any_model)
   })
 
+  misnamed = new_models.flat_map(model => about(model, misnamed_faults(model, shipped, new)))
   Findings {
-    faults: faults + naming_faults(shipped, new, new_models),
-    changes: edition_changes(shipped, new, discontinued, new_models),
+    faults: found.flat_map(each => each.faults) + misnamed,
+    changes: found.flat_map(each => each.changes),
   }
 }
 
-fn edition_changes(
+fn compare_model(
+  model: Str,
   shipped: Edition,
   new: Edition,
   discontinued: [Text],
   new_models: [Text],
-) -> List<Text> {
-  on_any_model = built_warnings(new)
-  var changes = List<Text>()
-  for model, was in shipped {
-    if is_built(model, new) {
-      own = changes_between(was.file, new[model].file, on_any_model)
-      changes.append(own.map(change => "{model}: {change}"))
-    } else if not was.is_kept
-        and model_faults(was, new.get(model), discontinued.has(model)).is_empty() {
-      changes.push("{model}: the model is discontinued")
-    }
+  on_any_model: WarningsByTopic,
+) -> Findings {
+  claim result.faults.is_empty() == match shipped.get(model) {
+    some(was) => is_accounted_for(was, new.get(model), discontinued.has(model))
+    none => new.get(model) is not some(now) or now.is_kept or new_models.has(model)
   }
 
-  for model, now in new {
-    if is_new(model, shipped, new) and new_models.has(model) {
-      changes.push("{model}: the model is new")
-      ids = now.file.topics.keys().sorted()
-      own = ids.flat_map(id => lacking_warnings(id, now.file, on_any_model))
-      changes.append(own.map(change => "{model}: {change}"))
-    }
+  standing = standing_of(model, shipped, new)
+  faults =
+    unnamed_faults(model, standing, discontinued, new_models) + file_faults(model, shipped, new)
+  changes: List<Text> = match standing {
+    :rebuilt => changes_between(shipped[model].file, new[model].file, on_any_model)
+    :new if faults.is_empty() => new_model_changes(new[model].file, on_any_model)
+    :leaving if faults.is_empty() => ["the model is discontinued"]
+    :new | :leaving | :staying_out => []
   }
 
-  changes
+  Findings { faults: about(model, faults), changes: about(model, changes) }
+}
+
+fn about(model: Str, messages: [Text]) -> List<Text> {
+  messages.map(message => "{model}: {message}")
+}
+
+// What becomes of a model between the two editions.
+type Standing =
+  | rebuilt      // It's built, and the shipped edition has its file, built or kept.
+  | new          // It's built, and the shipped edition has no file for it.
+  | leaving      // Only the shipped edition built it.
+  | staying_out  // Neither edition built it.
+
+fn standing_of(model: Str, shipped: Edition, new: Edition) -> Standing {
+  if is_built(model, new) {
+    if shipped.has(model) { :rebuilt } else { :new }
+  } else {
+    if is_built(model, shipped) { :leaving } else { :staying_out }
+  }
 }
 
 fn is_built(model: Str, files: Edition) -> Bool {
   files.get(model) is some(stored) and not stored.is_kept
 }
 
-fn is_new(model: Str, shipped: Edition, new: Edition) -> Bool {
-  is_built(model, new) and not shipped.has(model)
-}
+// Faults, which fail the check.
 
-// A file with nothing to compare it with goes unchecked, so the writers have to say that it's new.
-fn naming_faults(shipped: Edition, new: Edition, new_models: [Text]) -> List<Text> {
-  unnamed = new.keys().filter(model => is_new(model, shipped, new) and not new_models.has(model))
-  misnamed = new_models.filter(model => not is_new(model, shipped, new))
-  unnamed.map(
-    model => "{model}: there's no shipped file: if the model is new, pass --new-model {model}"
-  )
-    + misnamed.map(model => {
-      reason = if shipped.has(model) { "it has a shipped file" } else { "there's no new file" }
-      "{model}: it's named with --new-model, but {reason}"
-    })
-}
-
-spec fn is_accounted_for(was: Stored, new: Stored?, is_discontinued: Bool) -> Bool {
-  new is some(now)
-    and keeps_buttons(was.file, now.file)
-    and (not now.is_kept or was.is_kept or is_discontinued)
-}
-
-spec fn keeps_buttons(was: HelpFile, now: HelpFile) -> Bool {
-  every number, shipped in was.buttons {
-    now.buttons.get(number) is some(button)
-      and (button.topic == shipped.topic
-        or button.replaces.has(shipped.topic)
-        or now.replacements.get(shipped.topic) == button.topic)
+// A new model's file goes unchecked, and a model may leave by mistake, so the writers have to name
+// both.
+fn unnamed_faults(
+  model: Str,
+  standing: Standing,
+  discontinued: [Text],
+  new_models: [Text],
+) -> List<Text> {
+  match standing {
+    :new if not new_models.has(model) => [
+      "there's no shipped file: if the model is new, pass --new-model {model}",
+    ]
+    :leaving if not discontinued.has(model) => [
+      "there's no new file: if that's intended, pass --discontinued {model}",
+    ]
+    else => []
   }
 }
 
-fn model_faults(was: Stored, new: read Stored?, is_discontinued: Bool) -> List<Text> {
-  claim result.is_empty() == is_accounted_for(was, new, is_discontinued)
+// The model is one that was named with --new-model.
+fn misnamed_faults(model: Str, shipped: Edition, new: Edition) -> List<Text> {
+  if standing_of(model, shipped, new) is :new { return [] }
+  reason = if shipped.has(model) { "it has a shipped file" } else { "there's no new file" }
+  ["it's named with --new-model, but {reason}"]
+}
 
-  model = was.file.model
-  var faults = List<Text>()
-  is_leaving = not was.is_kept and (new is not some(now) or now.is_kept)
-  if is_leaving and not is_discontinued {
-    faults.push("{model}: there's no new file: if that's intended, pass --discontinued {model}")
-  }
-
-  match new {
-    some(now) => faults.append(button_faults(was.file, now.file))
-    none => faults.push("{model}: its kept file, {storage.kept_file_name(model)}, is missing")
-  }
-
-  faults
+// Whatever its standing, a model that has shipped needs a file that has its buttons.
+fn file_faults(model: Str, shipped: Edition, new: Edition) -> List<Text> {
+  was = shipped.get(model) else return []
+  now = new.get(model) else return ["its kept file, {storage.kept_file_name(model)}, is missing"]
+  button_faults(was.file, now.file)
 }
 
 fn button_faults(was: HelpFile, now: HelpFile) -> List<Text> {
   claim result.is_empty() == keeps_buttons(was, now)
 
-  was.buttons.filter_map((number, button) => {
-    button_fault(number, button.topic, now).map(fault => "{was.model}: {fault}")
-  })
+  was.buttons.filter_map((number, button) => button_fault(number, button.topic, now))
 }
 
 fn button_fault(number: ButtonNumber, topic: Str, now: HelpFile) -> Text? {
   button = now.buttons.get(number) else return "button {number} opened '{topic}', and is missing"
   if button.covers(topic) or now.replacements.get(topic) == button.topic { return none }
   "button {number} opened '{topic}', and now opens '{button.topic}', which isn't its declared replacement"
+}
+
+// Changes, which are for a reviewer to look at.
+
+fn new_model_changes(file: HelpFile, on_any_model: WarningsByTopic) -> List<Text> {
+  ids = file.topics.keys().sorted()
+  ["the model is new"] + ids.flat_map(id => lacking_warnings(id, file, on_any_model))
 }
 
 fn changes_between(was: HelpFile, now: HelpFile, on_any_model: WarningsByTopic) -> List<Text> {
@@ -165,6 +173,40 @@ fn changes_between(was: HelpFile, now: HelpFile, on_any_model: WarningsByTopic) 
   }
 
   changes + rewordings(was, now)
+}
+
+fn lost_warnings(was: HelpFile, now: HelpFile) -> List<Text> {
+  var changes = List<Text>()
+  for (id, successor) in successions(was, now) {
+    kept = now.topics[successor].warnings
+    for warning in was.topics[id].warnings.filter(each => not kept.has(each)) {
+      changes.push(
+        if successor == id {
+          "the topic '{id}' no longer has the warning '{warning}'"
+        } else {
+          "the topic '{successor}' takes over from '{id}', but lacks its warning '{warning}'"
+        }
+      )
+    }
+  }
+
+  changes
+}
+
+// Pairs each shipped topic with those that its readers are now sent to: itself or its replacement,
+// and whatever its buttons open.
+fn successions(was: HelpFile, now: HelpFile) -> Set<(Text, Text)> {
+  var pairs = Set<(Text, Text)>()
+  for id, _ in was.topics {
+    if now.topics.has(id) { pairs.add((id, id)) }
+    if now.replacements.get(id) is some(replacement) { pairs.add((id, replacement)) }
+  }
+
+  for number, shipped in was.buttons {
+    if now.buttons.get(number) is some(button) { pairs.add((shipped.topic, button.topic)) }
+  }
+
+  pairs
 }
 
 type WarningsByTopic = Map<Text, Set<Text>>
@@ -205,38 +247,21 @@ fn rewordings(was: HelpFile, now: HelpFile) -> List<Text> {
     + topics.sorted().map(id => "the topic '{id}' is reworded")
 }
 
-fn lost_warnings(was: HelpFile, now: HelpFile) -> List<Text> {
-  var changes = List<Text>()
-  for (id, successor) in successions(was, now) {
-    kept = now.topics[successor].warnings
-    for warning in was.topics[id].warnings.filter(each => not kept.has(each)) {
-      changes.push(
-        if successor == id {
-          "the topic '{id}' no longer has the warning '{warning}'"
-        } else {
-          "the topic '{successor}' takes over from '{id}', but lacks its warning '{warning}'"
-        }
-      )
-    }
-  }
+// The terms of the claims. They share no code with the check, so one slip can't change both.
 
-  changes
+spec fn is_accounted_for(was: Stored, new: Stored?, is_discontinued: Bool) -> Bool {
+  new is some(now)
+    and keeps_buttons(was.file, now.file)
+    and (not now.is_kept or was.is_kept or is_discontinued)
 }
 
-// Pairs each shipped topic with those that its readers are now sent to: itself or its replacement,
-// and whatever its buttons open.
-fn successions(was: HelpFile, now: HelpFile) -> Set<(Text, Text)> {
-  var pairs = Set<(Text, Text)>()
-  for id, _ in was.topics {
-    if now.topics.has(id) { pairs.add((id, id)) }
-    if now.replacements.get(id) is some(replacement) { pairs.add((id, replacement)) }
+spec fn keeps_buttons(was: HelpFile, now: HelpFile) -> Bool {
+  every number, shipped in was.buttons {
+    now.buttons.get(number) is some(button)
+      and (button.topic == shipped.topic
+        or button.replaces.has(shipped.topic)
+        or now.replacements.get(shipped.topic) == button.topic)
   }
-
-  for number, shipped in was.buttons {
-    if now.buttons.get(number) is some(button) { pairs.add((shipped.topic, button.topic)) }
-  }
-
-  pairs
 }
 
 // The compiler promises that each edition remembers the last. So it remembers all that came before,
