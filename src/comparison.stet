@@ -30,7 +30,7 @@ pub fn compare(
   // No option excuses a lost button, whether either file is built or kept.
   claim if result.faults.is_empty() {
     every model, was in shipped {
-      new.get(model) is some(now) and keeps_buttons(was.file, now.file)
+      new.get(model) is some(now) and buttons_survive(was.file, now.file)
     }
   }
 
@@ -132,7 +132,7 @@ fn file_faults(model: Str, shipped: Edition, new: Edition) -> List<Text> {
 }
 
 fn button_faults(was: HelpFile, now: HelpFile) -> List<Text> {
-  claim result.is_empty() == keeps_buttons(was, now)
+  claim result.is_empty() == buttons_survive(was, now)
 
   was.buttons.filter_map((number, button) => button_fault(number, button.topic, now))
 }
@@ -178,8 +178,8 @@ fn changes_between(was: HelpFile, now: HelpFile, on_any_model: WarningsByTopic) 
 fn lost_warnings(was: HelpFile, now: HelpFile) -> List<Text> {
   var changes = List<Text>()
   for (id, successor) in successions(was, now) {
-    kept = now.topics[successor].warnings
-    for warning in was.topics[id].warnings.filter(each => not kept.has(each)) {
+    remaining = now.topics[successor].warnings
+    for warning in was.topics[id].warnings.filter(each => not remaining.has(each)) {
       changes.push(
         if successor == id {
           "the topic '{id}' no longer has the warning '{warning}'"
@@ -251,11 +251,11 @@ fn rewordings(was: HelpFile, now: HelpFile) -> List<Text> {
 
 spec fn is_accounted_for(was: Stored, new: Stored?, is_discontinued: Bool) -> Bool {
   new is some(now)
-    and keeps_buttons(was.file, now.file)
+    and buttons_survive(was.file, now.file)
     and (not now.is_kept or was.is_kept or is_discontinued)
 }
 
-spec fn keeps_buttons(was: HelpFile, now: HelpFile) -> Bool {
+spec fn buttons_survive(was: HelpFile, now: HelpFile) -> Bool {
   every number, shipped in was.buttons {
     now.buttons.get(number) is some(button)
       and (button.topic == shipped.topic
@@ -266,9 +266,9 @@ spec fn keeps_buttons(was: HelpFile, now: HelpFile) -> Bool {
 
 // The compiler promises that each edition remembers the last. So it remembers all that came before,
 // and passes the check against any of them.
-pub proof fn every_earlier_edition_is_kept(earlier: HelpFile, last: HelpFile, new: HelpFile) {
+pub proof fn all_earlier_buttons_survive(earlier: HelpFile, last: HelpFile, new: HelpFile) {
   require stability.remembers_all(last.buttons, earlier.buttons)
   require stability.remembers_all(new.buttons, last.buttons)
   claim stability.remembers_all(new.buttons, earlier.buttons)
-  claim keeps_buttons(last, new) and keeps_buttons(earlier, new)
+  claim buttons_survive(last, new) and buttons_survive(earlier, new)
 }

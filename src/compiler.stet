@@ -46,7 +46,7 @@ pub fn compile(source: Manual, model: Str, shipped: buttons.Table) -> HelpFile {
   prove has_no_gap(file, source, model)
   prove file.is_complete()
   proof own_text_has_warnings(file, source, model)
-  prove keeps_shipped_buttons(file, source, model, shipped)
+  prove shipped_buttons_survive(file, source, model, shipped)
   prove invents_no_button_or_move(file, source, model, shipped)
   file
 }
@@ -64,7 +64,7 @@ pub spec fn is_compiled_from(file: HelpFile, source: Manual, shipped: buttons.Ta
     and (tree.is_acyclic(file.topics) or not manual.is_acyclic(source.topics))
     and keywords.is_index_of(file.index, source, model)
     and buttons.has_declared(file.buttons, source, model)
-    and keeps_shipped_buttons(file, source, model, shipped)
+    and shipped_buttons_survive(file, source, model, shipped)
     and invents_no_button_or_move(file, source, model, shipped)
 }
 
@@ -82,14 +82,15 @@ spec fn refers_to_nothing_excluded(file: HelpFile, source: Manual, model: Str) -
     and every _, notice in file.warnings { links_are_included(notice.blocks, source, model) }
 }
 
-spec fn keeps_shipped_buttons(
+spec fn shipped_buttons_survive(
   file: HelpFile,
   source: Manual,
   model: Str,
   shipped: buttons.Table,
 ) -> Bool {
-  stability.remembers_all(file.buttons, shipped)
-    and every number, was in shipped { stability.is_kept(file.buttons, number, was, source, model) }
+  stability.remembers_all(file.buttons, shipped) and every number, was in shipped {
+    stability.survives(file.buttons, number, was, source, model)
+  }
 }
 
 spec fn invents_no_button_or_move(

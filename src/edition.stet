@@ -38,7 +38,7 @@ pub spec fn keeps_absent_models(kept: KeptFiles, source: Manual, shipped: Editio
   }) and every model, _ in kept { shipped.has(model) and not source.models.has(model) }
 }
 
-// A missing file would mean that nothing keeps that model's buttons, so it's only accepted for a
+// A missing file would mean that nothing protects that model's buttons, so it's only accepted for a
 // model that the writers say is new.
 pub fn check_baseline(source: Manual, shipped: Edition, new_models: [Text]) {
   claim if succeeds {

@@ -18,12 +18,12 @@ pub fn carry_forward(
   proved require buttons.moves_are_declared(declared, source, model)
   proved require replacements.are_declared(stand_ins, source, model)
   claim opens_included(result, source, model)
-  claim keeps_topics(result, declared)
+  claim opens_declared_topics(result, declared)
   claim every number, _ in result { shipped.has(number) or declared.has(number) }
   claim has_true_history(result, shipped, source, model)
   claim if mistakes.is_empty() {
     (old mistakes).is_empty()
-      and every number, was in shipped { is_kept(result, number, was, source, model) }
+      and every number, was in shipped { survives(result, number, was, source, model) }
   }
 
   var carried = copy declared
@@ -32,7 +32,7 @@ pub fn carry_forward(
     invariant has_true_history(carried, shipped, source, model)
     invariant if mistakes.is_empty() {
       (old mistakes).is_empty() and every done, earlier in shipped {
-        _rest.has(done) or is_kept(carried, done, earlier, source, model)
+        _rest.has(done) or survives(carried, done, earlier, source, model)
       }
     }
 
@@ -90,14 +90,14 @@ fn mistake(number: ButtonNumber, was: Str, listed: Button?, source: Manual) -> M
   }
 }
 
-spec fn keeps_topics(carried: Table, declared: Table) -> Bool {
+spec fn opens_declared_topics(carried: Table, declared: Table) -> Bool {
   every number, listed in declared {
     carried.get(number) is some(now) and now.topic == listed.topic
   }
 }
 
 // The shipped button opens the same topic, or one that the manual declares as its replacement.
-pub spec fn is_kept(
+pub spec fn survives(
   carried: Table,
   number: ButtonNumber,
   was: Button,
