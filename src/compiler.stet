@@ -4,7 +4,7 @@ import ./help_file { Block, HelpFile, Notice, Page }
 import ./keywords
 import ./manual { Conditional, Manual, Mistake, Topic, Warning, is_text_for, selected, text_for }
 import ./passage { Passage }
-import ./replacements
+import ./replacement
 import ./stability
 import ./tree
 import ./values { Values, is_filled }
@@ -25,9 +25,10 @@ pub fn compile(source: Manual, model: Str, shipped: buttons.Table) -> HelpFile {
   }
 
   warnings = notices(required_by(topics), source, model, edit mistakes)
-  stand_ins = replacements.declared(source, model, edit mistakes)
+  replacements = replacement.declared(source, model, edit mistakes)
   listed = buttons.declared(source, model, edit mistakes)
-  button_table = stability.carry_forward(shipped, listed, stand_ins, source, model, edit mistakes)
+  button_table =
+    stability.carry_forward(shipped, listed, replacements, source, model, edit mistakes)
   if not mistakes.is_empty() { fail Refused { mistakes } }
   file = HelpFile {
     manual: source.title,
@@ -38,7 +39,7 @@ pub fn compile(source: Manual, model: Str, shipped: buttons.Table) -> HelpFile {
     warnings,
     index: keywords.index(source, model),
     buttons: button_table,
-    replacements: stand_ins,
+    replacements: replacements,
   }
 
   // These are much quicker to prove one at a time.
@@ -100,7 +101,7 @@ spec fn invents_no_button_or_move(
   shipped: buttons.Table,
 ) -> Bool {
   stability.has_true_history(file.buttons, shipped, source, model)
-    and replacements.are_declared(file.replacements, source, model)
+    and replacement.are_declared(file.replacements, source, model)
     and every number, button in file.buttons {
       shipped.has(number) or buttons.is_listed(number, button.topic, source, model)
     }
@@ -150,7 +151,7 @@ spec fn is_required(warning: Str, topics: Map<Text, Page>) -> Bool {
 // own text, which was written for this model and isn't empty.
 spec fn has_required_warnings(file: HelpFile, source: Manual, model: Str) -> Bool {
   every id, topic in source.topics {
-    every required in topic.required_warnings {
+    every required in topic.requires_lines {
       if topic.models.has(model) and required.models.has(model) {
         file.topics.get(id) is some(page)
           and page.warnings.has(required.value)
@@ -214,8 +215,8 @@ spec fn is_page_of(page: Page, topic: Topic, values: Values, model: Str) -> Bool
     and page.is_procedure == topic.is_procedure
     and page.parent == topic.parent
     and is_text_for(page.blocks, topic.blocks, values, model)
-    and (every id in page.warnings { manual.names(topic.required_warnings, id, model) })
-    and every required in topic.required_warnings {
+    and (every id in page.warnings { manual.names(topic.requires_lines, id, model) })
+    and every required in topic.requires_lines {
       if required.models.has(model) { page.warnings.has(required.value) }
     }
 }
@@ -240,7 +241,7 @@ fn topic_mistakes(topic: Topic, source: Manual, model: Str) -> List<Mistake> {
     mistakes.push(Mistake { place: topic.place, message: "its parent '{parent}' is excluded" })
   }
 
-  mistakes + requirement_mistakes(topic.required_warnings, source, model)
+  mistakes + requirement_mistakes(topic.requires_lines, source, model)
 }
 
 fn requirement_mistakes(
@@ -348,7 +349,7 @@ fn page_of(topic: Topic, values: Values, model: Str) -> Page {
     title: topic.title.fill(values, model),
     is_procedure: topic.is_procedure,
     parent: topic.parent,
-    warnings: Set.of(selected(topic.required_warnings, model)).keys(),
+    warnings: Set.of(selected(topic.requires_lines, model)).keys(),
     blocks: text_for(topic.blocks, values, model),
   }
 }

@@ -93,7 +93,7 @@ pub fn compile(source: Manual, shipped: Edition) -> List<HelpFile> {
 fn unrequired_warnings(source: Manual) -> List<Mistake> {
   claim result.is_empty() == manual.requires_every_warning(source)
 
-  required = source.required_warnings()
+  required = source.required_warning_ids()
   source.warnings.keys().filter(id => not required.has(id)).map(id => Mistake {
     place: source.warnings[id].place,
     message: "no @requires line names the warning '{id}'",

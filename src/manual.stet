@@ -28,7 +28,7 @@ pub data Topic {
   buttons: List<Conditional<ButtonLine>> = [],
   replaces: List<Conditional<Text>> = [],
   index_terms: List<Conditional<Phrase>> = [],
-  required_warnings: List<Conditional<Text>> = [],
+  requires_lines: List<Conditional<Text>> = [],
   blocks: List<Conditional<Passage>> = [],
 }
 
@@ -144,10 +144,10 @@ pub fn Manual.includes_warning(self, id: Str, model: Str) -> Bool {
 }
 
 // Returns the ids that the @requires lines name, whatever models they're for.
-pub fn Manual.required_warnings(self) -> Set<Text> {
+pub fn Manual.required_warning_ids(self) -> Set<Text> {
   claim every id: Text { result.has(id) == has_requires_line(id, @topics) }
 
-  Set.of(@topics.keys().flat_map(id => @topics[id].required_warnings.map(line => line.value)))
+  Set.of(@topics.keys().flat_map(id => @topics[id].requires_lines.map(line => line.value)))
 }
 
 pub spec fn requires_every_warning(source: Manual) -> Bool {
@@ -156,7 +156,7 @@ pub spec fn requires_every_warning(source: Manual) -> Bool {
 
 spec fn has_requires_line(warning: Str, topics: Map<Text, Topic>) -> Bool {
   any _, topic in topics {
-    any line in topic.required_warnings { line.value == warning }
+    any line in topic.requires_lines { line.value == warning }
   }
 }
 

@@ -49,7 +49,7 @@ pub fn Section.read_directive(edit self, name: Str, argument: Str, place: Place,
       term = syntax.read_phrase(syntax.read_words(argument))
       @topic.index_terms.push(@conditional(term, place))
     }
-    "requires" => @topic.required_warnings.append(@each_id(argument, place))
+    "requires" => @topic.requires_lines.append(@each_id(argument, place))
     "item" => @begin_block(:item, syntax.read_words(argument), place)
     "step" if @topic.is_procedure => @begin_block(:step, syntax.read_words(argument), place)
     "step" => fail Invalid { message: "only a @procedure has steps" }

@@ -2,21 +2,21 @@
 import ./buttons { Table, opens_included }
 import ./help_file { Button, ButtonNumber }
 import ./manual { Manual, Mistake }
-import ./replacements
+import ./replacement
 
 // Returns the declared buttons together with all the shipped ones. A shipped number stays in the
 // table even if its @button line was deleted, since machines go on asking for it.
 pub fn carry_forward(
   shipped: Table,
   declared: Table,
-  stand_ins: Map<Text, Text>,
+  replacements: Map<Text, Text>,
   source: Manual,
   model: Str,
   edit mistakes: List<Mistake>,
 ) -> Table {
   proved require opens_included(declared, source, model)
   proved require buttons.moves_are_declared(declared, source, model)
-  proved require replacements.are_declared(stand_ins, source, model)
+  proved require replacement.are_declared(replacements, source, model)
   claim opens_included(result, source, model)
   claim opens_declared_topics(result, declared)
   claim every number, _ in result { shipped.has(number) or declared.has(number) }
@@ -37,7 +37,7 @@ pub fn carry_forward(
     }
 
     listed = declared.get(number)
-    if destination(was.topic, listed, stand_ins, source, model) is some(topic) {
+    if destination(was.topic, listed, replacements, source, model) is some(topic) {
       carried[number] = with_history(topic, listed?.replaces else [], was)
     } else {
       mistakes.push(mistake(number, was.topic, listed, source))
@@ -52,12 +52,13 @@ pub fn carry_forward(
 fn destination(
   was: Str,
   listed: Button?,
-  stand_ins: Map<Text, Text>,
+  replacements: Map<Text, Text>,
   source: Manual,
   model: Str,
 ) -> Text? {
-  button = listed else return if source.includes(was, model) { was } else { stand_ins.get(was) }
-  is_allowed = button.topic == was or button.replaces.has(was) or stand_ins.get(was) == button.topic
+  button = listed else return if source.includes(was, model) { was } else { replacements.get(was) }
+  is_allowed =
+    button.topic == was or button.replaces.has(was) or replacements.get(was) == button.topic
   if is_allowed { button.topic } else { none }
 }
 
@@ -107,7 +108,7 @@ pub spec fn survives(
   carried.get(number) is some(now)
     and remembers(now, was)
     and (now.topic == was.topic
-      or replacements.is_declared(was.topic, now.topic, source, model)
+      or replacement.is_declared(was.topic, now.topic, source, model)
       or buttons.is_declared_move(number, was.topic, now.topic, source, model))
 }
 

@@ -1,4 +1,4 @@
-// Works out which topic stands in for each one that a model doesn't have.
+// Works out which topic replaces each one that a model doesn't have.
 import ./manual { Manual, Mistake }
 
 // A @replaces line does nothing for a model that still has the old topic, so one line can cover a
