@@ -15,7 +15,8 @@ pub fn parse(sources: [Source]) -> Manual {
   var parser = Parser {}
   for source in sources { parser.read_source(source) }
 
-  parser.end_header()
+  // The header ends at the first topic or warning, and a manual may have none.
+  if not parser.is_past_header { parser.end_header() }
   parser.check_header(Place { file: sources[0].name, line: 1 })
   if not parser.mistakes.is_empty() { fail Unreadable { mistakes: parser.mistakes } }
   parser.manual
@@ -149,6 +150,7 @@ fn Parser.add_group(edit self, argument: Str) {
   @manual.groups[group.id] = group.models
 }
 
+// Reads the @value lines, now that every group is known, and before any section can use them.
 fn Parser.end_header(edit self) {
   @is_past_header = true
   for (place, argument) in replace(edit @value_lines, []) {
@@ -173,7 +175,7 @@ fn Parser.add_value(edit self, argument: Str) {
 
 fn Parser.begin_section(edit self, kind: Kind, argument: Str, place: Place) {
   @end_section()
-  @end_header()
+  if not @is_past_header { @end_header() }
   @section = Section(kind, place, Phrase {}, @all_models)
 
   heading = syntax.read_heading(argument)

@@ -186,7 +186,7 @@ pub fn Condition.select(self, models: Set<Text>) -> Set<Text> {
 pub fn read_parts(text: Str) -> List<Part> {
   var parts = List<Part>(), rest = text
   loop {
-    (words, opened) = cut_at_link(rest)
+    (words, opened) = read_phrase_before_link(rest)
     if not words.is_empty() { parts.push(:words(words)) }
     inside = opened else return parts
     (link, after) = inside.cut_text("]]")
@@ -195,8 +195,9 @@ pub fn read_parts(text: Str) -> List<Part> {
   }
 }
 
-// Returns the words before the first [[, with their escapes undone, and what follows it.
-fn cut_at_link(text: Str) -> (Phrase, Str?) {
+// Reads the words, escapes and values up to the first unescaped [[. Also returns what follows that,
+// or none if the text has no link.
+fn read_phrase_before_link(text: Str) -> (Phrase, Str?) {
   var words = Phrase {}, rest = text
   while rest.find_in(special) is some(special_at) {
     words.add_words(rest[..special_at])
@@ -243,7 +244,7 @@ fn cut_after_value(inside: Str) -> (Text, Str) {
 fn read_link(link: Str) -> Part {
   (id, rest) = link.cut('|')
   written = rest else return :link(read_id(id.trim()), none)
-  (label, opened) = cut_at_link(written.trim())
+  (label, opened) = read_phrase_before_link(written.trim())
 
   // This would be two links, of which the first was never closed.
   if opened is not none { fail Invalid { message: "a link has no closing ]]" } }
