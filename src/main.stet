@@ -145,6 +145,7 @@ fn main() -> u8 {
       Rejected(rejected) => report(1, rejected.reasons)
       NotFound(missing) => report(1, ["helpc: this file has no {missing.what}"])
       Unusable(unusable) => report(2, ["helpc: {unusable.message}"])
+      io.Error(failure) => report(2, ["helpc: {failure.unquoted()}"])
     }
   }
 

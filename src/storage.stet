@@ -1,4 +1,5 @@
-// All the reading and writing of files.
+// All the reading and writing of files. An io.Error that needs no more words is left for main to
+// report, and any other failure is an Unusable.
 import file_trees
 import io
 import system
@@ -8,9 +9,7 @@ import ./tree
 
 pub data Unusable { message: Text }
 
-pub fn read_source(path: Path) -> Text {
-  io.read_text(path) catch e { fail Unusable { message: "{e.unquoted()}" } }
-}
+pub fn read_source(path: Path) -> Text { io.read_text(path) }
 
 pub fn read_help_file(path: Path) -> HelpFile {
   claim if succeeds { result.is_complete() and tree.is_acyclic(result.topics) }
@@ -34,7 +33,7 @@ fn read_stored(path: Path) -> Stored {
       and identical(file, result.file)
   }
 
-  contents = io.read(path) catch e { fail Unusable { message: "{e.unquoted()}" } }
+  contents = io.read(path)
   file = help_file.decode(contents) catch damage {
     fail Unusable { message: "{path}: {damage.message}" }
   }
@@ -51,50 +50,65 @@ pub fn read_edition(path: Path) -> Edition {
   // A damaged file is never skipped.
   claim if succeeds { read_stored never failed }
 
-  names = list_help_files(path) else {
-    stored = read_stored(path)
-    return Map.of_pairs([(stored.file.model, stored)])
-  }
-
-  if names.is_empty() { fail Unusable { message: "{path}: it has no help files" } }
-  var files = Edition()
-  for name in names {
-    stored = read_member(path, name)
-    files[stored.file.model] = stored
-  }
-
-  subfolder: Path = "{path}/{kept_folder}"
-  has_subfolder = io.exists(subfolder) catch e { fail Unusable { message: "{e.unquoted()}" } }
-  if not has_subfolder { return files }
-  for name in list_help_files(subfolder) else [] {
-    stored = read_member(subfolder, name)
-    if files.has(stored.file.model) {
-      fail Unusable { message: "{path}: it has both {name} and {kept_folder}/{name}" }
-    }
-
-    files[stored.file.model] = Stored { ..stored, is_kept: true }
-  }
-
-  files
+  if kind_of(path) is :folder { return read_folder(path) }
+  stored = read_stored(path)
+  Map.of_pairs([(stored.file.model, stored)])
 }
 
 // A build against a single file would lose the rest of its edition, including the kept files.
 pub fn check_shipped_folder(path: Path) {
   advice = "--shipped needs the edition's folder"
-  found = io.stat(path) catch e { fail Unusable { message: "{e.unquoted()}: {advice}" } }
-  if found?.kind is some(:folder) { return }
-  reason = if found is none { "no such file or folder" } else { "it isn't a folder" }
-  fail Unusable { message: "{path}: {reason}: {advice}" }
+  kind = kind_of(path) catch e { fail Unusable { message: "{e.unquoted()}: {advice}" } }
+  match kind {
+    :folder => {}
+    :other => fail Unusable { message: "{path}: it isn't a folder: {advice}" }
+    :missing => fail Unusable { message: "{path}: no such file or folder: {advice}" }
+  }
 }
 
-// Returns none if the path isn't a folder.
-fn list_help_files(path: Path) -> List<Text>? {
-  names = io.list_names(path) catch e {
-    if e.reason is :not_folder { return none }
-    fail Unusable { message: "{e.unquoted()}" }
+type PathKind = folder | other | missing
+
+// A link counts as what it leads to.
+fn kind_of(path: Path) -> PathKind {
+  found = io.stat(path) else return :missing
+  if found.kind is :folder { :folder } else { :other }
+}
+
+fn read_folder(folder: Path) -> Edition {
+  var files = read_built_files(folder)
+  add_kept_files(edit files, folder)
+  files
+}
+
+fn read_built_files(folder: Path) -> Edition {
+  var files = Edition()
+  for name in list_help_files(folder) {
+    stored = read_member(folder, name)
+    files[stored.file.model] = stored
   }
 
-  names.filter(name => is_help_file_name(name))
+  if files.is_empty() { fail Unusable { message: "{folder}: it has no help files" } }
+  files
+}
+
+fn add_kept_files(edit files: Edition, folder: Path) {
+  subfolder: Path = "{folder}/{kept_folder}"
+  if not io.exists(subfolder) { return }
+
+  // A plain file of that name is ignored. A broken link isn't, since it may have led to kept files.
+  names = list_help_files(subfolder) catch io.Error { reason: :not_folder, .. } { return }
+  for name in names {
+    stored = read_member(subfolder, name)
+    if files.has(stored.file.model) {
+      fail Unusable { message: "{folder}: it has both {name} and {kept_folder}/{name}" }
+    }
+
+    files[stored.file.model] = Stored { ..stored, is_kept: true }
+  }
+}
+
+fn list_help_files(folder: Path) -> List<Text> {
+  io.list_names(folder).filter(name => is_help_file_name(name))
 }
 
 fn read_member(folder: Path, name: Str) -> Stored {
@@ -113,9 +127,7 @@ pub fn file_name(model: Str) -> Text { "{model}{extension}" }
 pub fn kept_file_name(model: Str) -> Text { "{kept_folder}/{file_name(model)}" }
 
 // A dot marks a copy's metadata, such as the ._solo.hlp that macOS leaves.
-fn is_help_file_name(name: Str) -> Bool {
-  name.ends_with(extension) and not name.starts_with(".") and not name.contains("/")
-}
+fn is_help_file_name(name: Str) -> Bool { name.ends_with(extension) and not name.starts_with(".") }
 
 // The folder appears whole or not at all. It has to be new, since one that's already there may be
 // the only record of what was shipped.
