@@ -9,7 +9,7 @@ import ./stability
 import ./tree
 import ./values { Values, is_filled }
 
-pub data Refused { mistakes: List<Mistake> }
+pub data Refused { mistakes: List<Mistake> } where not mistakes.is_empty()
 
 // `shipped` is the button table of the model's last edition, and is empty for its first.
 pub fn compile(source: Manual, model: Str, shipped: buttons.Table) -> HelpFile {

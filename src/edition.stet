@@ -63,12 +63,25 @@ pub fn compile(source: Manual, shipped: Edition) -> List<HelpFile> {
   claim if succeeds { is_edition_of(result, source, shipped) }
   claim if succeeds { manual.requires_every_warning(source) }
 
-  unrequired = unrequired_warnings(source)
+  (files, model_mistakes) = compile_models(source, shipped)
+  mistakes = unrequired_warnings(source) + model_mistakes
+  if not mistakes.is_empty() { fail Rejected { reasons: describe_in_order(mistakes) } }
+  files
+}
+
+// Returns the files that compiled, and the other models' mistakes. A mistake that many models share
+// is given once, and names them all.
+fn compile_models(source: Manual, shipped: Edition) -> (List<HelpFile>, List<Mistake>) {
+  claim if result.1.is_empty() { is_edition_of(result.0, source, shipped) }
+
   var files = List<HelpFile>()
-  var models_by_mistake = Map.of(unrequired, mistake => (mistake, List<Text>()))
+  var models_by_mistake = Map<Mistake, List<Text>>()
   models = source.models.keys()
   for at, model in models {
-    invariant if files.size == at { files.map(file => file.model) == models[..at] }
+    invariant if models_by_mistake.is_empty() { files.map(file => file.model) == models[..at] }
+    invariant every file in files {
+      compiler.is_compiled_from(file, source, shipped.get(file.model)?.file.buttons else Map())
+    }
 
     shipped_buttons = shipped.get(model)?.file.buttons else Map()
     file = compiler.compile(source, model, shipped_buttons) catch Refused(refused) {
@@ -82,11 +95,11 @@ pub fn compile(source: Manual, shipped: Edition) -> List<HelpFile> {
     files.push(file)
   }
 
-  if files.size != source.models.size or not unrequired.is_empty() {
-    fail Rejected { reasons: describe(models_by_mistake) }
-  }
+  (files, models_by_mistake.map((mistake, affected) => with_models(mistake, affected)))
+}
 
-  files
+fn with_models(mistake: Mistake, models: [Text]) -> Mistake {
+  Mistake { place: mistake.place, message: "{mistake.message} (for {models.join(", ")})" }
 }
 
 // These are mistakes in the manual as a whole, so a @requires line counts even if no model gets it.
@@ -100,19 +113,14 @@ fn unrequired_warnings(source: Manual) -> List<Mistake> {
   })
 }
 
+fn describe_in_order(take mistakes: List<Mistake>) -> List<Text> {
+  mistakes.sort_by(mistake => mistake.place.map(place => (place.file, place.line)) else ("", 0))
+  mistakes.map(mistake => mistake.describe())
+}
+
 // Each model has one file, which was compiled against that same model's shipped buttons.
 pub spec fn is_edition_of(files: [HelpFile], source: Manual, shipped: Edition) -> Bool {
   files.map(file => file.model) == source.models.keys() and every file in files {
     compiler.is_compiled_from(file, source, shipped.get(file.model)?.file.buttons else Map())
   }
-}
-
-// A mistake that many models share is only reported once. One in the whole manual lists no models.
-fn describe(models_by_mistake: Map<Mistake, List<Text>>) -> List<Text> {
-  var entries = models_by_mistake.entry_list()
-  entries.sort_by(entry => entry.key.place.map(place => (place.file, place.line)) else ("", 0))
-  entries.map(entry => {
-    models = if entry.value.is_empty() { "" } else { " (for {entry.value.join(", ")})" }
-    "{entry.key.describe()}{models}"
-  })
 }
