@@ -37,7 +37,8 @@ type Sentence { clauses: Clauses = [], link: Subject? = none }
 type Caution {
   scope: Scope = :everywhere,
   sentences: List<Sentence> = [Sentence {}],
-  is_spare: Bool = true,  // It's required by a topic that no machine gets.
+  // A topic that no machine gets requires it, so that the draft builds even if no other does.
+  is_spare: Bool = true,
 }
 
 type Draft {

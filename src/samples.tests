@@ -10,6 +10,12 @@ import ./parser { Source }
 pub const header =
   "@manual Coffee\n@edition 1\n@model solo: Solo\n@model duo: Duo\n@model pro: Pro\n"
 
+// A manual doesn't build unless a @requires line names each warning. This topic has that line, but
+// is for no model, so it puts the warning in no file.
+pub fn spare_topic_requiring(warning: Str) -> Text {
+  "@topic spare: S\n@for not solo duo pro\n@requires {warning}\n"
+}
+
 pub fn manual_of(topics: Str) -> Manual {
   parser.parse([Source { name: "header", text: header }, Source { name: "m", text: topics }])
 }

@@ -1,5 +1,5 @@
 import ./edition
-import ./samples { manual_of }
+import ./samples { manual_of, spare_topic_requiring }
 
 fn report_of(topics: Str) -> List<Text> {
   source = manual_of(topics)
@@ -42,9 +42,7 @@ test "a use is in the own title, text or index terms of what the model's file ha
     @warning mind: Mind \{\{v}}
     It's \{\{v}}.
     @warning in-no-file: \{\{v}}
-    @topic spare: S
-    @for not solo duo pro
-    @requires in-no-file
+    {spare_topic_requiring("in-no-file")}
     """)
     == [
       "v",

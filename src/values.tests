@@ -2,7 +2,7 @@
 import ./compiler { Refused }
 import ./edition
 import ./help_file { Block }
-import ./samples { file_of, manual_of }
+import ./samples { file_of, manual_of, spare_topic_requiring }
 import ./sign_off
 
 type Machine = solo | duo | pro
@@ -66,7 +66,7 @@ fn condition(scope: Scope, typed: Typed) -> Str {
 
 fn Draft.source(self, typed: Typed) -> Text {
   var text = "@warning w: {@warning_title.source(typed, false)}\n{@warning.source(typed, true)}\n"
-    + "@topic spare: S\n@for not solo duo pro\n@requires w\n"
+    + spare_topic_requiring("w")
     + "@topic a: A\n@index é\n"
     + "@procedure x: {@title.source(typed, false)}\n@for {condition(@scope, typed)}\n"
   for line in @lines {
