@@ -6,6 +6,57 @@ fn mistakes_in(topics: Str) -> List<Text> {
   []
 }
 
+// Each % stands where a reader needs some words.
+const wording = """
+  @manual %
+  @edition %
+  @model m: %
+  @value v: %
+  @warning w: %
+  @item %
+  @procedure p: %
+  @index %
+  @step %
+  @topic t: %
+  [[p|%]]
+  """
+
+const every_kind_of_line = """
+  @manual M
+  @edition 1
+  @model m: M
+  @group g: m
+  @value v for g: V
+  @warning w: W
+  @item Hot.
+  @topic t: T
+  See [[p|this]].
+  @procedure p: P
+  @under t
+  @for m
+  @button 1 replaces a
+  @replaces b
+  @index i
+  @requires w
+  @if m
+  @step Go
+  on.
+  @else
+  // To do
+  @end
+  """
+
+// Parses the sample with one of its lines replaced.
+fn parse_altered(sample: Str, line_at: Int, new_line: Str) -> Manual {
+  var lines = sample.lines()
+  lines[line_at] = new_line
+  parse([Source { name: "m", text: lines.join("\n") }])
+}
+
+fn parse_with(words: Str, line_at: Int) -> Manual {
+  parse_altered(wording, line_at, wording.lines()[line_at].replace("%", words))
+}
+
 test "the header names the manual, its edition and its models" {
   parsed = manual_of("")
   expect parsed.title == "Coffee" and parsed.edition == "1"
@@ -152,27 +203,6 @@ test "an item that holds only a no-break space isn't a warning's text" {
     == ["m:4: expected some text after the directive"]
 }
 
-// Each % stands where a reader needs some words.
-const wording = """
-  @manual %
-  @edition %
-  @model m: %
-  @value v: %
-  @warning w: %
-  @item %
-  @procedure p: %
-  @index %
-  @step %
-  @topic t: %
-  [[p|%]]
-  """
-
-fn parse_with(words: Str, line_at: Int) -> Manual {
-  var lines = wording.lines().map(line => "{line}")
-  lines[line_at] = lines[line_at].replace("%", words)
-  parse([Source { name: "m", text: lines.join("\n") }])
-}
-
 test "wherever words are needed, they have to include something that can be seen" {
   line_at = each(0..wording.lines().size)
   _ = parse_with("\u{a0}e\u{301}\u{200b}", line_at)
@@ -196,45 +226,8 @@ test "a @requires within a line is reported at that line" {
     == ["m:4: {message}", "m:6: {message}", "m:8: {message}"]
 }
 
-const every_kind_of_line = """
-  @manual M
-  @edition 1
-  @model m: M
-  @group g: m
-  @value v for g: V
-  @warning w: W
-  @item Hot.
-  @topic t: T
-  See [[p|this]].
-  @procedure p: P
-  @under t
-  @for m
-  @button 1 replaces a
-  @replaces b
-  @index i
-  @requires w
-  @if m
-  @step Go
-  on.
-  @else
-  // To do
-  @end
-  """
-
-test "an unescaped @requires anywhere within any line but a comment is a mistake there" {
-  var lines = every_kind_of_line.lines().map(line => "{line}")
-  line_at = each(0..lines.size)
-  line = lines[line_at]
-  for at in 1..=line.size {
-    for stray in [" @requires w ", "@requires", `\\@requires`, `\@requires@requires`] {
-      lines[line_at] = line[..at] + stray + line[at..]
-      expect is_requires_refused(lines, line_at) == not line[..at].starts_with("//")
-    }
-  }
-}
-
-fn is_requires_refused(lines: [Text], line_at: Int) -> Bool {
-  _ = parse([Source { name: "m", text: lines.join("\n") }]) catch Unreadable(e) {
+fn is_requires_refused(sample: Str, line_at: Int, new_line: Str) -> Bool {
+  _ = parse_altered(sample, line_at, new_line) catch Unreadable(e) {
     place = Place { file: "m", line: line_at + 1 }
     expect e.mistakes.any(each => each.place == place and each.message.contains("@requires"))
     return true
@@ -243,12 +236,25 @@ fn is_requires_refused(lines: [Text], line_at: Int) -> Bool {
   false
 }
 
-test "a backslash only makes @requires plain where escapes work" {
-  var lines = wording.lines().map(line => "{line}")
+test "an unescaped @requires anywhere within any line but a comment is a mistake there" {
+  lines = every_kind_of_line.lines()
   line_at = each(0..lines.size)
-  has_escapes = lines[line_at] is "@item %" | "@step %" | "[[p|%]]"
-  lines[line_at] = lines[line_at].replace("%", each(`\@requires`, `a \\\@requires \@requires`))
-  expect is_requires_refused(lines, line_at) == not has_escapes
+  line = lines[line_at]
+  for at in 1..=line.size {
+    for stray in [" @requires w ", "@requires", `\\@requires`, `\@requires@requires`] {
+      altered = line[..at] + stray + line[at..]
+      expect is_requires_refused(every_kind_of_line, line_at, altered)
+        == not line[..at].starts_with("//")
+    }
+  }
+}
+
+test "a backslash only makes @requires plain where escapes work" {
+  line_at = each(0..wording.lines().size)
+  line = wording.lines()[line_at]
+  has_escapes = line is "@item %" | "@step %" | "[[p|%]]"
+  altered = line.replace("%", each(`\@requires`, `a \\\@requires \@requires`))
+  expect is_requires_refused(wording, line_at, altered) == not has_escapes
 }
 
 test "the lines after a misplaced @requires aren't blamed for it" {
@@ -431,17 +437,16 @@ test "a value can be used wherever words are needed, except in the header" {
 }
 
 test "a double brace that isn't a known value is a mistake anywhere but in a comment" {
-  var lines = every_kind_of_line.lines().map(line => "{line}")
+  lines = every_kind_of_line.lines()
   line_at = each(0..lines.size)
   line = lines[line_at]
   for at in 0..=line.size {
     for stray in [`{{`, `{{x}}`, ` {{x}} `] {
-      lines[line_at] = line[..at] + stray + line[at..]
-      sources = [Source { name: "m", text: lines.join("\n") }]
+      altered = line[..at] + stray + line[at..]
       if line[..at].starts_with("//") {
-        _ = parse(sources)
+        _ = parse_altered(every_kind_of_line, line_at, altered)
       } else {
-        expect parse(sources) fails Unreadable { .. }
+        expect parse_altered(every_kind_of_line, line_at, altered) fails Unreadable { .. }
       }
     }
   }
