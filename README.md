@@ -32,10 +32,14 @@ While a model is out of the manual, each new folder keeps its last shipped file,
 **Only what the shipped folder holds is remembered.** If an older folder has no file for a model that had
 already left, copy that model's last file into its `discontinued/` before you build against it.
 
-`check` lists the models, topics and buttons that have come, gone or moved, and the warnings that a
-topic or its replacement has lost. After a model's other changes come the warnings, and then the topics,
-whose own title or text is reworded. Rewrapping the source's lines isn't rewording. A changed value is, but
-only where it changes a model's words.
+`check` lists the models and topics that have come or gone, the buttons that are new or have moved to
+another topic, and the warnings that a topic or its replacement has lost. It doesn't list a topic's new
+place in the contents.
+
+After a model's other changes come the warnings, and then the topics, whose own title or text is reworded.
+A changed value is rewording only where it changes a model's words. A line break in the source becomes a
+space, so rewrapping isn't rewording so long as the lines break at spaces. Moving a break within a word, or
+within Japanese text that has no spaces, does change the text.
 
 Straight after the line for a new model, or for a topic that's new to a model, `check` lists each warning
 that those topics lack there, but have in another model's built file in the new edition:
@@ -151,6 +155,8 @@ links and the contents show the filled-in titles, and index terms are merged and
 - Outside a comment, any other `{{` is a mistake: unclosed, in the header, in a link's target, or with an
   id that has no `@value` line, even in text that no model gets. To show one in a paragraph, step, item
   or label, write `\{{`. Single braces and a lone `}}` are plain.
+- **Take care with a backslash before a value.** In a paragraph, step, item or label, `C:\{{dir}}` is an
+  escape, and shows the braces, as `C:{{dir}}`. Write `C:\\{{dir}}` to get a backslash and then the value.
 
 ## The help file
 
