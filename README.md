@@ -1,95 +1,97 @@
 # helpc
 
-Compiles one manual into a binary help file for each machine model, with a contents tree, a keyword
-index and a table of help-button numbers. It keeps shipped button numbers working as topics move or
-disappear, displays a help file, and checks a new edition against a shipped one.
+helpc is for technical writers who keep one manual for a range of machines. Each machine has help buttons,
+which ask for a topic by number. helpc compiles the manual into a binary help file for each model, with a
+contents tree, a keyword index and a table of those numbers. Once a number has shipped, helpc keeps it
+working as topics move or disappear. It also displays help files, and checks a new edition against a
+shipped one.
 
-## Running it
+## A first manual
+
+Build the program in the project's top folder, and put the example manuals beside it:
 
     stet build -o tmp/helpc
+    cp example/*.manual tmp
     cd tmp
 
-    ./helpc build ../example/edition-1.manual --first-edition --out v1
-    ./helpc build ../example/edition-2.manual --shipped v1 --out v2
-    ./helpc check v1 v2              # two folders, or two files
-    ./helpc values ../example/edition-2.manual
+The file short-1.manual is a manual for two models. It has one procedure, which help button 10 opens.
+The procedure requires a warning, and its second step is only for the Duo.
 
-    ./helpc press v2/duo.hlp 110     # what a help button opens
-    ./helpc show v2/duo.hlp care     # a topic, by its id
-    ./helpc show v2/duo.hlp clean --step 2    # just one step; press takes it too
-    ./helpc contents v2/duo.hlp
-    ./helpc index v2/duo.hlp milk    # or the whole index, without a word
-    ./helpc buttons v2/duo.hlp
+    @manual Oil presses
+    @edition 1
+    @model solo: Solo
+    @model duo: Duo
 
-`build` reads its source files in order, as one manual, and creates a new folder with a `MODEL.hlp`
-for each model. If any model has a mistake, it lists the mistakes and writes nothing. Without `--out`
-it only checks. **Keep the folder that you ship,** and give it to the next build as `--shipped`, which
-takes only a folder or a link to one. If that folder has no file for a model, name the model with
-`--new-model ID`.
+    @warning hot: Hot oil
+    Wait an hour for the oil to cool.
 
-While a model is out of the manual, each new folder keeps its last shipped file, unchanged, as
-`discontinued/MODEL.hlp`. If the model returns, it's built and checked against that file, and isn't new.
-**Only what the shipped folder holds is remembered.** If an older folder has no file for a model that had
-already left, copy that model's last file into its `discontinued/` before you build against it.
+    @procedure drain: Draining the oil
+    @button 10
+    @requires hot
+    @step Open the valve.
+    @if duo
+      @step Empty the second tank.
+    @end
 
-`check` lists the models and topics that have come or gone, the buttons that are new or have moved to
-another topic, and the warnings that a topic or its replacement has lost. It doesn't list a topic's new
-place in the contents.
+Build it into a new folder, v1, which gets a help file for each model:
 
-After a model's other changes come the warnings, and then the topics, whose own title or text is reworded.
-A changed value is rewording only where it changes a model's words. A line break in the source becomes a
-space, so rewrapping isn't rewording so long as the lines break at spaces. Moving a break within a word, or
-within Japanese text that has no spaces, does change the text.
+    $ ./helpc build short-1.manual --first-edition --out v1
+    solo.hlp: 1 topic, 1 button
+    duo.hlp: 1 topic, 1 button
 
-Straight after the line for a new model, or for a topic that's new to a model, `check` lists each warning
-that those topics lack there, but have in another model's built file in the new edition:
+See what the Duo shows when someone presses button 10:
 
-    c: the topic 'drain' lacks the warning 'hot', which another model has
+    $ ./helpc press v1/duo.hlp 10
+    Draining the oil
+    ================
 
-They're sorted by topic id and then warning id. The difference may be meant, so `check` doesn't fail.
-**Other topics aren't compared across models, and nor is a first edition.** Kept files don't count.
-
-`check` fails if a shipped button is lost, or if a model leaves and isn't named with `--discontinued ID`.
-A model that leaves or stays out has to have a kept file, even with that option, and its buttons are
-checked as a new file's are. A single file given as the new edition has no kept files. `check` also fails
-unless `--new-model ID` names exactly the models that have a new file and no shipped or kept one. It says
-nothing more of a model that stays out, so long as its kept file has its buttons.
-
-`values` lists the figures, so that they can be signed off. It refuses whatever `build --first-edition`
-would, and writes no file. The values are sorted, and each has a line for every model:
-
-    wand
-      solo: no value
-      duo: steam wand (in hot, wand)
-      pro: milk frother (in hot, wand)
-
-The ids are the topics and warnings in that model's file whose own title, text or index terms use the
-value. If there are none, it says `(unused)`. Linking to such a topic, or requiring such a warning,
-isn't a use.
-
-`show` and `press` take `--step N`, from 1 to 4294967295, to display one step of a procedure:
-
-    Running the cleaning cycle
-    ==========================
-    In: Looking after the machine [care]
-
-    ! WARNING: Hot water
+    ! WARNING: Hot oil
     !
-    ! The boiler stays hot for an hour after the machine is switched off.
-    !
-    ! So does the steam wand [wand].
+    ! Wait an hour for the oil to cool.
 
-     2. Open the steam valve.
+     1. Open the valve.
+     2. Empty the second tank.
 
-    Step 2 of 3.
+Suppose that v1 has shipped. In the second edition, short-2.manual, draining has given way to flushing.
+The machines still ask for button 10, so the new procedure says that it replaces the old one. Without
+that `@replaces` line, the edition wouldn't build.
 
-Steps are counted as that model's file numbers them. A step has the paragraphs and items that follow it,
-and step 1 also has any before it. **The procedure's warnings come before every step,** since a technician
-may begin at any of them. If there's no such step, nothing is displayed, and the message says how many
-the topic has.
+    @manual Oil presses
+    @edition 2
+    @model solo: Solo
+    @model duo: Duo
 
-The exit code is 1 for a mistake in the manual, a failed check or a lookup that finds nothing, and 2
-for arguments or files that can't be used.
+    @warning hot: Hot oil
+    Wait an hour for the oil to cool.
+
+    @procedure flush: Flushing the oil
+    @replaces drain
+    @requires hot
+    @step Run the pump.
+    @if duo
+      @step Empty the second tank.
+    @end
+
+Build it against the folder that shipped, and then check it, which lists what has changed:
+
+    $ ./helpc build short-2.manual --shipped v1 --out v2
+    solo.hlp: 1 topic, 1 button
+    duo.hlp: 1 topic, 1 button
+
+    $ ./helpc check v1 v2
+    duo: the topic 'drain' is removed
+    duo: the topic 'flush' is new
+    duo: button 10 moves from 'drain' to 'flush'
+    solo: the topic 'drain' is removed
+    solo: the topic 'flush' is new
+    solo: button 10 moves from 'drain' to 'flush'
+    Every shipped button reaches its topic or a declared replacement.
+
+Once a manual has been parsed, three things are proved of every file that's built from it. Each shipped
+button opens its topic or a declared replacement, no link or index entry leads to a topic that the model
+lacks, and each procedure has the warnings that it requires. Parsing the manual, finding and saving the
+files, and the list of changes are only tested. [The last section](#whats-proved-and-whats-tested) has
+the details, and the rest of this page is for reference.
 
 ## Writing a manual
 
@@ -158,6 +160,99 @@ links and the contents show the filled-in titles, and index terms are merged and
 - **Take care with a backslash before a value.** In a paragraph, step, item or label, `C:\{{dir}}` is an
   escape, and shows the braces, as `C:{{dir}}`. Write `C:\\{{dir}}` to get a backslash and then the value.
 
+## The commands
+
+These lines run every command on the longer example, which also has groups, values, links and an index:
+
+    ./helpc build edition-1.manual --first-edition --out aster1
+    ./helpc build edition-2.manual --shipped aster1 --out aster2
+    ./helpc check aster1 aster2                   # two folders, or two files
+    ./helpc values edition-2.manual               # each model's figures
+    ./helpc press aster2/duo.hlp 110              # what a help button opens
+    ./helpc show aster2/duo.hlp care              # a topic, by its id
+    ./helpc show aster2/duo.hlp clean --step 2    # just one step; press takes it too
+    ./helpc contents aster2/duo.hlp               # the contents tree
+    ./helpc index aster2/duo.hlp milk             # or the whole index, without a word
+    ./helpc buttons aster2/duo.hlp                # the table of button numbers
+
+The exit code is 1 for a mistake in the manual, a failed check or a lookup that finds nothing, and 2
+for arguments or files that can't be used.
+
+### Building an edition
+
+`build` reads its source files in order, as one manual, and creates a new folder with a `MODEL.hlp`
+for each model. If any model has a mistake, it lists the mistakes and writes nothing. Without `--out`
+it only checks. **Keep the folder that you ship,** and give it to the next build as `--shipped`, which
+takes only a folder or a link to one. If that folder has no file for a model, name the model with
+`--new-model ID`.
+
+While a model is out of the manual, each new folder keeps its last shipped file, unchanged, as
+`discontinued/MODEL.hlp`. If the model returns, it's built and checked against that file, and isn't new.
+**Only what the shipped folder holds is remembered.** If an older folder has no file for a model that had
+already left, copy that model's last file into its `discontinued/` before you build against it.
+
+### Checking an edition
+
+`check` fails if a shipped button is lost, or if a model leaves and isn't named with `--discontinued ID`.
+A model that leaves or stays out has to have a kept file, even with that option, and its buttons are
+checked as a new file's are. A single file given as the new edition has no kept files. `check` also fails
+unless `--new-model ID` names exactly the models that have a new file and no shipped or kept one. It says
+nothing more of a model that stays out, so long as its kept file has its buttons.
+
+`check` lists the models and topics that have come or gone, the buttons that are new or have moved to
+another topic, and the warnings that a topic or its replacement has lost. It doesn't list a topic's new
+place in the contents.
+
+After a model's other changes come the warnings, and then the topics, whose own title or text is reworded.
+A changed value is rewording only where it changes a model's words. A line break in the source becomes a
+space, so rewrapping isn't rewording so long as the lines break at spaces. Moving a break within a word, or
+within Japanese text that has no spaces, does change the text.
+
+Straight after the line for a new model, or for a topic that's new to a model, `check` lists each warning
+that those topics lack there, but have in another model's built file in the new edition:
+
+    c: the topic 'drain' lacks the warning 'hot', which another model has
+
+They're sorted by topic id and then warning id. The difference may be meant, so `check` doesn't fail.
+**Other topics aren't compared across models, and nor is a first edition.** Kept files don't count.
+
+### Signing off the values
+
+`values` lists the figures, so that they can be signed off. It refuses whatever `build --first-edition`
+would, and writes no file. The values are sorted, and each has a line for every model:
+
+    wand
+      solo: no value
+      duo: steam wand (in hot, wand)
+      pro: milk frother (in hot, wand)
+
+The ids are the topics and warnings in that model's file whose own title, text or index terms use the
+value. If there are none, it says `(unused)`. Linking to such a topic, or requiring such a warning,
+isn't a use.
+
+### Showing one step
+
+`show` and `press` take `--step N`, from 1 to 4294967295, to display one step of a procedure:
+
+    Running the cleaning cycle
+    ==========================
+    In: Looking after the machine [care]
+
+    ! WARNING: Hot water
+    !
+    ! The boiler stays hot for an hour after the machine is switched off.
+    !
+    ! So does the steam wand [wand].
+
+     2. Open the steam valve.
+
+    Step 2 of 3.
+
+Steps are counted as that model's file numbers them. A step has the paragraphs and items that follow it,
+and step 1 also has any before it. **The procedure's warnings come before every step,** since a technician
+may begin at any of them. If there's no such step, nothing is displayed, and the message says how many
+the topic has.
+
 ## The help file
 
 It has the four bytes `EQHF`, a version byte (1), the CRC-32 of the rest (as in gzip, least
@@ -221,22 +316,22 @@ editions that its model misses, is only tested.
 `check` believes the histories and replacements in the new file, however old they are. They're proved
 right only for files that `build` made, and the checksum doesn't stop a forgery.
 
-**Only tested:**
+**What's only tested.** Tests cover the following, and no proof does.
 
-- The whole way from a manual's text to its files, and the order and indentation of the contents.
-  Generated runs of editions are compared with a plain model of the rules. They have nested topics,
+- Generated runs of editions are compared with a plain model of the rules. That covers the whole way from
+  a manual's text to its files, and the order and indentation of the contents. The runs have nested topics,
   nested `@if` and `@else`, and two warnings with links and conditional text.
-- That a file is, byte for byte, what typing its values and listing its groups would give. Generated
-  manuals are compared with the same ones typed out for each model.
-- Which warnings `check` says that a new model or topic lacks. Generated pairs of editions are compared
-  with a plain model of the rule.
-- That no unusual line break or unseen character hides a directive, or passes for a warning's text.
-- That a misplaced `@requires` is refused.
-- The order of warnings and of the index, how step numbers and `Step 2 of 3.` are written, the changes
-  that `check` lists, and what the other commands print.
-- Finding the help files in a folder and its `discontinued/`, noticing a damaged one, and reading one that
-  an earlier release wrote.
-- Saving each new or kept file under its model's name, writing the folder whole despite a crash, and
-  leaving alone whatever already has its name.
-- Size: scripts build 20,000 procedures for 10 models, with and without 5,000 values, and show single
-  steps of a procedure that has 200,000. It isn't proved that the program never panics.
+- Generated manuals are compared with the same ones typed out for each model, to see that a file is, byte
+  for byte, what typing its values and listing its groups would give.
+- Generated pairs of editions are compared with a plain model of which warnings `check` says that a new
+  model or topic lacks.
+- Tests check that no unusual line break or unseen character hides a directive, or passes for a warning's
+  text, and that a misplaced `@requires` is refused.
+- They check the order of warnings and of the index, how step numbers and `Step 2 of 3.` are written, the
+  changes that `check` lists, and what the other commands print.
+- They check that the program finds the help files in a folder and its `discontinued/`, notices a damaged
+  one, and reads one that an earlier release wrote.
+- They check that it saves each new or kept file under its model's name, writes the folder whole despite a
+  crash, and leaves alone whatever already has the folder's name.
+- Scripts build 20,000 procedures for 10 models, with and without 5,000 values, and show single steps of a
+  procedure that has 200,000. It isn't proved that the program never panics.
